@@ -1,0 +1,34 @@
+// The deputy's rules for one dilemma, as a tree of yes-or-no questions, and how one is read.
+import ./storm { Question, Storm }
+
+// One answer that the foreman gave. Cases are numbered from zero, in the order that they happened.
+pub data Case { key number: Size, storm: Storm, answer: Bool }
+
+// What to do, and the cases in which the foreman did so.
+pub data Verdict { answer: Bool, cases: List<Case> }
+
+pub type Tree = leaf(Verdict) | fork(question: Question, yes: Tree, no: Tree)
+
+// A question that was asked on the way down a tree, and how the storm answered it.
+pub data Step { question: Question, is_yes: Bool }
+
+pub fn Tree.verdict(self, storm: Storm) -> Verdict {
+  match self {
+    :leaf(verdict) => verdict
+    :fork(question, yes, _) if storm.answers(question) => yes.verdict(storm)
+    :fork(_, _, no) => no.verdict(storm)
+  }
+}
+
+// The questions that lead to a storm's verdict, from the top of the tree down.
+pub fn Tree.path(self, storm: Storm) -> List<Step> {
+  :fork(question, yes, no) = self else return []
+  is_yes = storm.answers(question)
+  rest = if is_yes { yes.path(storm) } else { no.path(storm) }
+  [Step { question, is_yes }] + rest
+}
+
+pub fn Tree.questions(self) -> List<Question> {
+  :fork(question, yes, no) = self else return []
+  [question] + yes.questions() + no.questions()
+}
