@@ -1,0 +1,42 @@
+// How the deputy decides when she's on her own.
+import ./learning { go_the_same_way, learn }
+import ./storm { Storm }
+import ./tree { Case, Step }
+
+pub data Decision { answer: Bool, path: List<Step>, precedent: Case }
+
+// She follows her tree to a leaf, and cites whichever of its cases is most like this storm.
+pub fn decide(cases: [Case], storm: Storm) -> Decision {
+  proved require not cases.is_empty()
+  claim result.answer == learn(cases).verdict(storm).answer
+  claim result.path == learn(cases).path(storm)
+  claim cases.has(result.precedent) and result.precedent.answer == result.answer
+  claim go_the_same_way(learn(cases), result.precedent.storm, storm)
+
+  // In a storm that she has seen before, she never does what the foreman never did there.
+  claim if cases.any(case => case.storm == storm) {
+    cases.any(case => case.storm == storm and case.answer == result.answer)
+  }
+
+  tree = learn(cases)
+  verdict = tree.verdict(storm)
+  closest = verdict.cases.min_by(case => (case.storm.distance(storm), -case.number))
+  precedent = closest else panic("every leaf cites a case")
+  Decision { answer: verdict.answer, path: tree.path(storm), precedent }
+}
+
+pub fn Decision.rests_on_trivia(self) -> Bool { @path.any(step => step.question.is_trivia()) }
+
+test "she cites the closest case on her leaf, and the later of two that are as close" {
+  cases = [
+    Case { number: 0, storm: Storm { goose: true, flood: true }, answer: true },
+    Case { number: 1, storm: Storm { goose: true, wedding: true }, answer: true },
+    Case { number: 2, storm: Storm {}, answer: false },
+  ]
+
+  decision = decide(cases, Storm { goose: true })
+  expect decision.answer and decision.rests_on_trivia()
+  expect decision.path == [Step { question: :has(:goose), is_yes: true }]
+  expect decision.precedent.number == 1
+  expect decide(cases, Storm { goose: true, flood: true, kite: true }).precedent.number == 0
+}
