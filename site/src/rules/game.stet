@@ -1,0 +1,125 @@
+// One game, from the first storm to the homecoming, and the moves that the foreman can make.
+import json { Json }
+import ./almanac { Almanac, season_length, vacation_length }
+import ./dilemma { Dilemma }
+import ./storm { Storm }
+
+pub const max_lessons = 3
+pub const answers_per_storm = 3
+
+pub type StormNumber = Int where 0 <= it < season_length
+pub type LetterNumber = Int where 0 <= it < vacation_length
+pub type Stage = season(storm: StormNumber) | lessons | vacation(newest: LetterNumber) | home
+
+// A pretend storm, in which the foreman settles one dilemma while the deputy watches.
+pub data Lesson { storm: Storm, dilemma: Dilemma, answer: Bool }
+
+// One of the deputy's decisions, which the foreman has marked "Not what I meant".
+pub data Objection { letter: LetterNumber, dilemma: Dilemma }
+
+pub type Move =
+  | answer(Bool)
+  | take_back
+  | go_on
+  | teach(Lesson)
+  | cancel_lesson(Size)
+  | object(Objection, is_marked: Bool)
+  | rewind
+
+// Only the foreman's own moves are kept. The deputy's rules and letters are worked out from them.
+pub type Game {
+  pub readonly almanac: Almanac,
+  pub readonly stage: Stage = :season(0),
+  // The season's answers, storm by storm, and in the order of the dilemmas within each.
+  pub readonly answers: List<Bool> = [],
+  pub readonly lessons: List<Lesson> = [],
+  pub readonly objections: List<Objection> = [],
+}
+  // No dilemma is skipped, and lessons wait for the season's end.
+  claim match @stage {
+    :season(storm) =>
+      0 <= @answers.size - storm * answers_per_storm <= answers_per_storm and @lessons.is_empty()
+    else => @answers.size == season_length * answers_per_storm
+  }
+  claim @lessons.size <= max_lessons
+
+pub Game is Json
+
+pub fn Game.new(almanac: Almanac) -> Game { Game { almanac } }
+
+pub fn Game.answer(self, storm: StormNumber, dilemma: Dilemma) -> Bool? {
+  @answers.get(storm * answers_per_storm + Int(dilemma))
+}
+
+// The dilemma that's waiting for the foreman.
+pub fn Game.open_dilemma(self) -> Dilemma? {
+  :season(storm) = @stage else return none
+  Dilemma.all.get(@answers.size - storm * answers_per_storm)
+}
+
+pub fn Game.can_take_back(self) -> Bool {
+  @stage is :season(storm) and @answers.size > storm * answers_per_storm
+}
+
+// Giving the same lesson twice in a row would only waste one.
+pub fn Game.can_teach(self, lesson: Lesson) -> Bool {
+  @stage == :lessons and @lessons.size < max_lessons and @lessons.last() != lesson
+}
+
+// A move that doesn't fit the game's stage does nothing.
+pub fn Game.play(edit self, move: Move) {
+  claim @almanac == old @almanac
+
+  // Nothing goes on the record but what the foreman just did.
+  claim @answers == match move {
+    :answer(answer) if (old self).open_dilemma() is not none => old @answers + [answer]
+    :take_back if (old self).can_take_back() => (old @answers)[..old @answers.size - 1]
+    else => old @answers
+  }
+
+  claim if move is :teach(lesson) and (old self).can_teach(lesson) {
+    @lessons == old @lessons + [lesson]
+  } else {
+    every lesson in @lessons { (old @lessons).has(lesson) }
+  }
+
+  // She can't be taught from the seaside.
+  claim if old @stage is :vacation(_) | :home {
+    @answers == old @answers and @lessons == old @lessons
+  }
+
+  match move {
+    :answer(answer) => if @open_dilemma() is not none { @answers.push(answer) }
+    :take_back => if @can_take_back() { _ = @answers.pop() }
+    :go_on => if @open_dilemma() is none { @stage = @stage.next() }
+    :teach(lesson) => if @can_teach(lesson) { @lessons.push(lesson) }
+    :cancel_lesson(at) => if @stage == :lessons and at < @lessons.size { _ = @lessons.remove(at) }
+    :object(objection, is_marked) => if objection.letter < @stage.letter_count() {
+      @objections.retain(other => other != objection)
+      if is_marked { @objections.push(objection) }
+    }
+    :rewind => if @stage == :home {
+      @stage = :lessons
+      @objections.clear()
+    }
+  }
+}
+
+// How many of the deputy's letters have come.
+pub fn Stage.letter_count(self) -> Int {
+  match self {
+    :season(_) | :lessons => 0
+    :vacation(newest) => newest + 1
+    :home => vacation_length
+  }
+}
+
+fn Stage.next(self) -> Stage {
+  match self {
+    :season(storm) if storm + 1 < season_length => :season(storm + 1)
+    :season(_) => :lessons
+    :lessons => :vacation(0)
+    :vacation(newest) if newest + 1 < vacation_length => :vacation(newest + 1)
+    :vacation(_) | :home => :home
+  }
+}
