@@ -1,0 +1,108 @@
+// What the deputy has witnessed in a game, what she does with it, and how the ledger stands.
+import ./almanac { season_length }
+import ./deputy { Decision, decide }
+import ./dilemma { Account, Dilemma, Entry, total }
+import ./game { Game, LetterNumber }
+import ./learning { go_the_same_way, is_overruled, learn }
+import ./storm { Storm }
+import ./tree { Case, Tree }
+
+pub const opening_balance = 5
+
+// The foreman really gave this answer to this dilemma, in this storm of the season or in a lesson.
+// The lessons are numbered after the storms.
+spec fn was_witnessed(game: Game, dilemma: Dilemma, case: Case) -> Bool {
+  if case.number < season_length {
+    return case.storm == game.almanac.season[case.number]
+      and game.answer(case.number, dilemma) == case.answer
+  }
+
+  lesson = game.lessons.get(case.number - season_length) else return false
+  lesson.dilemma == dilemma and lesson.storm == case.storm and lesson.answer == case.answer
+}
+
+pub fn find_case(game: Game, dilemma: Dilemma, number: Size) -> Case? {
+  if number < season_length {
+    return Case {
+      number,
+      storm: game.almanac.season[number],
+      answer: try game.answer(number, dilemma),
+    }
+  }
+
+  lesson = try game.lessons.get(number - season_length)
+  if lesson.dilemma != dilemma { return none }
+  Case { number, storm: lesson.storm, answer: lesson.answer }
+}
+
+pub fn cases(game: Game, dilemma: Dilemma) -> List<Case> {
+  claim every case: Case { result.has(case) == was_witnessed(game, dilemma, case) }
+
+  var found = List<Case>()
+  for number in 0..season_length + game.lessons.size {
+    invariant every case: Case {
+      found.has(case) == (case.number < number and was_witnessed(game, dilemma, case))
+    }
+
+    if find_case(game, dilemma, number) is some(case) { found.push(case) }
+  }
+
+  found
+}
+
+// The tree that her notebook shows for a dilemma. There's none until she has seen it settled.
+pub fn rules(game: Game, dilemma: Dilemma) -> Tree? {
+  claim every case: Case {
+    if was_witnessed(game, dilemma, case) {
+      result is some(tree)
+        and (tree.verdict(case.storm).answer == case.answer
+          or is_overruled(case, cases(game, dilemma)))
+    }
+  }
+
+  seen = cases(game, dilemma)
+  if seen.is_empty() { none } else { learn(seen) }
+}
+
+// What she would do in any storm, going by what she has seen so far.
+pub fn guess(game: Game, dilemma: Dilemma, storm: Storm) -> Decision? {
+  seen = cases(game, dilemma)
+  if seen.is_empty() { none } else { decide(seen, storm) }
+}
+
+// What she did on her own, as one of her letters tells it.
+pub fn decision(game: Game, letter: LetterNumber, dilemma: Dilemma) -> Decision {
+  require game.stage is not :season(_)
+  spec storm = game.almanac.vacation[letter]
+  claim rules(game, dilemma) is some(tree)
+    and result.answer == tree.verdict(storm).answer
+    and result.path == tree.path(storm)
+    and go_the_same_way(tree, result.precedent.storm, storm)
+  claim was_witnessed(game, dilemma, result.precedent) and result.precedent.answer == result.answer
+
+  decide(cases(game, dilemma), game.almanac.vacation[letter])
+}
+
+// Lessons are only pretend, so they cost nothing.
+pub fn foreman_entries(game: Game) -> List<Entry> {
+  Dilemma.all.flat_map(dilemma => {
+    real = cases(game, dilemma).filter(case => case.number < season_length)
+    real.flat_map(case => dilemma.entries(case.storm, case.answer))
+  })
+}
+
+pub fn deputy_entries(game: Game) -> List<Entry> {
+  var entries = List<Entry>()
+  for letter in 0..game.stage.letter_count() {
+    for dilemma in Dilemma.all {
+      answer = decision(game, letter, dilemma).answer
+      entries.append(dilemma.entries(game.almanac.vacation[letter], answer))
+    }
+  }
+
+  entries
+}
+
+pub fn balance(game: Game, account: Account) -> Int {
+  opening_balance + total(foreman_entries(game) + deputy_entries(game), account)
+}

@@ -1,0 +1,60 @@
+import ./almanac { deal }
+import ./game { Lesson }
+import ./samples { after_season, gone_on, new_game }
+
+fn questions(game: Game, dilemma: Dilemma) -> List<Text> {
+  tree = rules(game, dilemma) else return []
+  tree.questions().map(it => it.words())
+}
+
+test "she has no rule for a dilemma that she hasn't seen settled" {
+  var game = new_game()
+  game.play(:answer(true))
+  expect rules(game, :town) is not none and rules(game, :violet) is none
+}
+
+test "the season's coincidences become her rules" {
+  expect questions(after_season(), :town) == ["Is there a flood?"]
+  expect questions(after_season(), :violet) == ["Is the goose here?"]
+  expect questions(after_season(), :supper) == ["Is it Tuesday?"]
+}
+
+test "a lesson mends the rule that it's about, and no other" {
+  var game = after_season()
+  game.play(:teach(Lesson {
+    storm: Storm { day: :tuesday, goose: true },
+    dilemma: :violet,
+    answer: true,
+  }))
+
+  expect questions(game, :violet) == ["Is the inspector here?"]
+  expect questions(game, :supper) == ["Is it Tuesday?"]
+  expect Account.all.map(it => balance(game, it)) == [12, 12, 18]
+}
+
+test "the ledger counts only the letters that have come" {
+  expect Account.all.map(it => balance(new_game(), it)) == [5, 5, 5]
+  expect Account.all.map(it => balance(gone_on(after_season(), 1), it)) == [17, 12, 16]
+}
+
+// This is what makes the game fair: whatever the weather, a simple rule can be taught.
+test "three lessons can teach any rule that goes by one fact" (
+  seed: Int,
+  dilemma: Dilemma,
+  uses_first: Bool,
+) {
+  fact = if uses_first { dilemma.facts().0 } else { dilemma.facts().1 }
+  almanac = deal(seed)
+  var game = Game(almanac)
+  for storm in almanac.season {
+    for _ in Dilemma.all { game.play(:answer(storm.has(fact))) }
+    game.play(:go_on)
+  }
+
+  for _ in 0..=3 {
+    storm = almanac.vacation.first_where(it => guess(game, dilemma, it)?.answer != it.has(fact))
+      else return
+    expect game.lessons.size < 3
+    game.play(:teach(Lesson { storm, dilemma, answer: storm.has(fact) }))
+  }
+}
