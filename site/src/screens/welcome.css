@@ -1,0 +1,26 @@
+.welcome {
+  display: grid;
+  gap: 1.25rem;
+  max-width: 50rem;
+  margin: 1.5rem auto 0;
+  text-align: center;
+}
+
+h1 { font-size: clamp(2rem, 6vw, 3.25rem) }
+
+ol {
+  display: grid;
+  grid-template-columns: repeat(auto-fit, minmax(13rem, 1fr));
+  gap: 1rem 1.5rem;
+  margin: 0;
+  padding: 0;
+  list-style: none;
+}
+
+li { margin: 0 }
+
+b {
+  display: block;
+  color: var(--primary-text);
+  font-size: 1.15rem;
+}

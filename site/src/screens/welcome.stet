@@ -1,0 +1,33 @@
+// The title page.
+import ../art/rainbow { Orders }
+import ../art/scene { Scene }
+import ../rules/storm { Storm }
+
+pub view Welcome() {
+  <main class="welcome">
+    <hgroup>
+      <p class="eyebrow">"The Valley Rainbow Company"</p>
+      <h1>"While the Foreman’s Away"</h1>
+    </hgroup>
+    <div class="frame">
+      <Scene
+        storm={Storm { day: :tuesday, goose: true, kite: true, wedding: true, inspector: true }}
+        orders={Orders { favors_payer: false, skimps: false, works_late: true }}
+      />
+    </div>
+    <ol>
+      <li>
+        <b>"Run the crew"</b>
+        "Somebody has to paint the rainbows. For seven storms, the hard calls are yours."
+      </li>
+      <li>
+        <b>"Mind who’s watching"</b>
+        "Iris, your deputy, is working out your reasons. She may decide that it’s the goose."
+      </li>
+      <li>
+        <b>"Go to the seaside"</b>
+        "Stage a few last lessons, and leave her in charge. She has promised to write."
+      </li>
+    </ol>
+  </main>
+}
