@@ -48,3 +48,43 @@ html, body {
   background: var(--paper);
   box-shadow: var(--lift);
 }
+
+/* A picture, with a sheet of paper beside it. */
+.spread {
+  display: grid;
+  grid-template-columns: minmax(0, 1.6fr) minmax(24rem, 1fr);
+  gap: 1rem;
+}
+
+.spread > .frame { align-self: start }
+
+.sheet {
+  position: relative;
+  display: flex;
+  flex-direction: column;
+  gap: 0.6rem;
+  padding: 0.9rem 1.1rem;
+  border-radius: 12px;
+  background: var(--paper);
+  box-shadow: var(--lift);
+  line-height: 1.35;
+}
+
+h2 { font-size: 1.5rem }
+h2:focus { outline: none }
+hgroup > * { margin: 0 }
+
+/* A dilemma's two answers have the same two tints wherever they appear. */
+.answer {
+  border: 1px solid #7fb3d3;
+  background: var(--no-tint);
+  color: var(--ink);
+  font-weight: bold;
+}
+
+.answer.yes { border-color: #dfa173; background: var(--yes-tint) }
+button.answer:enabled:hover { border-color: var(--ink) }
+
+@media (width < 56rem) {
+  .spread { grid-template-columns: minmax(0, 1fr) }
+}

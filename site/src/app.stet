@@ -1,5 +1,23 @@
+import widgets/dialog
+import ./parts/masthead { Masthead }
+import ./rules/game { Game }
+import ./screens/season { Season }
 import ./screens/welcome { Welcome }
+import ./state
 
 view Page() {
-  <div class="page light"><Welcome/></div>
+  <div id="top" class="page light">
+    if state.game is some(game) { <Playing game={game}/> } else { <Welcome/> }
+    <dialog.ConfirmDialog/>
+  </div>
+}
+
+view Playing(game: Game) {
+  <Masthead game={game}/>
+  <main tabindex="-1">
+    match game.stage {
+      :season(number) => <Season key={number} game={game} number={number}/>
+      else => <h2>"The season is over."</h2>
+    }
+  </main>
 }

@@ -1,4 +1,8 @@
-import test_tabs { css, open_tab }
+import test_tabs { css, open_tab, wait }
+import ./helpers { ledger, open_game, painted, play }
+import ./rules/almanac { Almanac }
+import ./rules/samples { new_game }
+import ./rules/storm { Fact, Storm }
 
 with test_tabs
 
@@ -6,4 +10,70 @@ test "the title page shows a whole rainbow" {
   tab = open_tab("/")
   expect tab.texts(css("h1")) == ["While the Foreman’s Away"]
   expect tab.count(css(".before-supper .band")) == 7 and tab.count(css(".after-supper .band")) == 7
+}
+
+test "a game starts, and outlasts a reload" {
+  tab = open_tab("/")
+  play(tab, ["Start the season", "Favor Gilding"])
+  before = tab.screen()
+  tab.reload()
+  expect tab.screen() == before and tab.texts(css(".dilemma h3")) == ["Skimp on violet?"]
+}
+
+test "each answer shows in the picture, the story and the ledger" {
+  tab = open_game(new_game())
+  expect tab.texts(css(".spread .facts li")) == ["Monday", "Rent due", "Violet low"]
+  expect tab.texts(css(".entries span")) == ["Purse +4", "Spirits −1", "Spirits +1", "Purse −4"]
+  expect tab.count(css(".rainbow")) == 0
+  play(tab, ["Paint for Sopping", "Lay it on thick", "Keep working"])
+  expect painted(tab, ".spread") == [false, false, true] and tab.count(css(".wobbly")) == 0
+  expect ledger(tab) == ["−2", "9", "5"]
+  expect tab.texts(css(".outcomes li")) == [
+    "Sopping cheered. The landlord took the good ladder.",
+    "The violet was magnificent. The peddler has bought a second horse.",
+    "It was finished by moonrise. The soup had grown a skin.",
+  ]
+
+  play(tab, ["Next storm", "Favor Gilding", "Skimp", "Stop for soup"])
+  expect painted(tab, ".spread") == [true, true, false]
+  expect ledger(tab) == ["1", "3", "6"]
+  play(tab, ["Take that back", "Keep working"])
+  expect ledger(tab) == ["1", "7", "−2"] and tab.count(css(".wobbly")) == 1
+}
+
+test "the picture has just the facts of its storm" (storm: Storm) {
+  tab = open_game(Game(Almanac { ..new_game().almanac, season: List.filled(7, storm) }))
+  expect Fact.all.filter(fact => tab.count(css(".scene .fact-{fact.name}")) == 1) == storm.facts()
+  expect tab.has_text(css(".scene .weekday"), storm.day.label)
+}
+
+test "a double click settles only one dilemma" {
+  tab = open_game(new_game())
+  tab.double_click(css(".choices .yes"))
+  expect tab.texts(css(".dilemma h3")) == ["Skimp on violet?"]
+}
+
+test "two tabs play the same game" {
+  first = open_game(new_game())
+  second = open_tab("/")
+  first.click("Favor Gilding")
+  second.click("Skimp")
+  wait(1s)
+  expect ledger(first) == ["12", "3", "4"] and first.screen() == second.screen()
+}
+
+test "starting over asks first" {
+  tab = open_game(new_game())
+  play(tab, ["Favor Gilding", "Start over", "Cancel"])
+  expect ledger(tab) == ["9", "5", "4"]
+  play(tab, ["Start over", "Start a new season"])
+  expect ledger(tab) == ["5", "5", "5"]
+}
+
+test "a saved game that skipped its season isn't believed" {
+  tab = open_game(new_game())
+  saved = tab.stored(:local, "foreman") else panic("it was just saved")
+  tab.store(:local, "foreman", saved.replace(`{"season":0}`, `"home"`))
+  tab.reload()
+  expect tab.is_visible("Start the season")
 }

@@ -1,9 +1,14 @@
 // The rainbow, drawn round the origin. It shows each of the orders that have been given so far.
 import math { pi }
+import ../rules/dilemma { Dilemma }
 import ../rules/storm { Storm }
 
 // The answers to a storm's three dilemmas. One is none until it has been given.
 pub data Orders { favors_payer: Bool? = none, skimps: Bool? = none, works_late: Bool? = none }
+
+pub fn Orders.of(answer: fn(Dilemma) -> Bool?) -> Orders {
+  Orders { favors_payer: answer(:town), skimps: answer(:violet), works_late: answer(:supper) }
+}
 
 pub table Band | color: Literal {
   red          | "#e5484d"

@@ -17,7 +17,8 @@ ol {
   list-style: none;
 }
 
-li { margin: 0 }
+li { margin: 0; text-wrap: balance }
+button { justify-self: center; height: auto; padding: 0.7rem 2rem; font-size: 1.2rem }
 
 b {
   display: block;

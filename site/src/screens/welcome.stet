@@ -2,6 +2,7 @@
 import ../art/rainbow { Orders }
 import ../art/scene { Scene }
 import ../rules/storm { Storm }
+import ../state
 
 pub view Welcome() {
   <main class="welcome">
@@ -18,7 +19,7 @@ pub view Welcome() {
     <ol>
       <li>
         <b>"Run the crew"</b>
-        "Somebody has to paint the rainbows. For seven storms, the hard calls are yours."
+        "Somebody has to paint the rainbows. See out seven storms, and keep the ledger out of the red."
       </li>
       <li>
         <b>"Mind who’s watching"</b>
@@ -29,5 +30,6 @@ pub view Welcome() {
         "Stage a few last lessons, and leave her in charge. She has promised to write."
       </li>
     </ol>
+    <button class="primary" on.click={state.start()}>"Start the season"</button>
   </main>
 }
