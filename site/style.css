@@ -70,9 +70,9 @@ html, body {
   line-height: 1.35;
 }
 
+h1, h2, h3, p, figure { margin: 0 }
 h2 { font-size: 1.5rem }
 h2:focus { outline: none }
-hgroup > * { margin: 0 }
 
 /* A dilemma's two answers have the same two tints wherever they appear. */
 .answer {

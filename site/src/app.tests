@@ -1,5 +1,5 @@
 import test_tabs { css, open_tab, wait }
-import ./helpers { ledger, open_game, painted, play }
+import ./helpers { drawn_tree, ledger, open_game, painted, play, remark }
 import ./rules/almanac { Almanac }
 import ./rules/samples { new_game }
 import ./rules/storm { Fact, Storm }
@@ -76,4 +76,25 @@ test "a saved game that skipped its season isn't believed" {
   tab.store(:local, "foreman", saved.replace(`{"season":0}`, `"home"`))
   tab.reload()
   expect tab.is_visible("Start the season")
+}
+
+test "the notebook grows as Iris watches, and she says what she makes of it" {
+  tab = open_game(new_game())
+  expect tab.count(css(".rule .blank")) == 3
+  play(tab, ["Favor Gilding"])
+  expect remark(tab) == "So we always favor Gilding. This job is easier than I thought!"
+  expect drawn_tree(tab, :town) == "Favor Gilding:1" and tab.count(css(".rule .blank")) == 2
+
+  play(tab, ["Skimp", "Keep working", "Next storm"])
+  expect remark(tab) == "By my rules, you’re about to favor Gilding. No pressure."
+  play(tab, ["Favor Gilding"])
+  expect remark(tab) == "I knew you’d favor Gilding. I’m getting the hang of you."
+  play(tab, ["Lay it on thick"])
+  expect remark(tab).ends_with("lay the violet on thick. It must be because the goose was here.")
+  expect drawn_tree(tab, :violet) == "(Is the goose here? Lay it on thick:2 Skimp:1)"
+  expect tab.texts(css(".rule-violet .lit > .edge, .rule-violet .lit > .leaf b"))
+    == ["yes", "Lay it on thick"]
+
+  play(tab, ["Take that back"])
+  expect drawn_tree(tab, :violet) == "Skimp:1"
 }

@@ -1,5 +1,6 @@
 import json
 import test_tabs { BrowserTab, css, open_blank_tab, wait }
+import ./rules/dilemma { Dilemma }
 import ./rules/game { Game }
 import ./state { pause_between_moves }
 
@@ -28,4 +29,21 @@ pub fn painted(tab: BrowserTab, inside: Str) -> List<Bool> {
     tab.attribute(css("{inside} .before-supper .band-violet"), "stroke-width") == "2",
     tab.count(css("{inside} .after-supper .band")) == 7,
   ]
+}
+
+pub fn remark(tab: BrowserTab) -> Text { tab.texts(css(".remark p"))[0] }
+
+// Reads a tree back from the notebook, as in "(Is it Monday? Skimp:1,3 Lay it on thick:2)".
+pub fn drawn_tree(tab: BrowserTab, dilemma: Dilemma) -> Text {
+  drawn_branch(tab, ".rule-{dilemma.name} .tree > .branch")
+}
+
+fn drawn_branch(tab: BrowserTab, branch: Str) -> Text {
+  if tab.texts(css("{branch} > .question")) is [question] {
+    yes = drawn_branch(tab, "{branch} > .if-yes")
+    no = drawn_branch(tab, "{branch} > .if-no")
+    return "({question} {yes} {no})"
+  }
+
+  "{tab.texts(css("{branch} b"))[0]}:{tab.texts(css("{branch} .case")).join(",")}"
 }

@@ -13,7 +13,7 @@ const stars = [
 
 pub view Sky(light: Light) {
   match light {
-    :overcast => <Rain/>
+    :overcast => <g transform="translate(470 10)"><Rain/></g>
     :clear => <circle
       cx="680"
       cy="52"
@@ -38,7 +38,7 @@ view Rain() {
     }
   </g>
   <g transform="translate(120 92) scale(1.5)"><Cloud color="#6f7d97"/></g>
-  <g transform="translate(500 110) scale(0.9)"><Cloud color="#e6ecf2"/></g>
+  <g transform="translate(20 84) scale(1.1)"><Cloud color="#5d6b85"/></g>
 }
 
 view Cloud(color: Literal) {

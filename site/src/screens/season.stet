@@ -2,11 +2,14 @@
 import ../art/rainbow { Orders }
 import ../art/scene { Scene }
 import ../parts/chips { Entries, Facts }
+import ../parts/notebook { Notebook }
+import ../parts/remark { Remark }
 import ../rules/almanac { season_length }
 import ../rules/dilemma { Dilemma }
 import ../rules/game { Game, StormNumber }
 import ../rules/storm { Storm }
 import ../state
+import ../words/remarks { season_remark }
 import ../words/story { outcome, predicament, storm_names }
 
 pub view Season(game: Game, number: StormNumber) {
@@ -22,6 +25,7 @@ pub view Season(game: Game, number: StormNumber) {
         <h2 tabindex="-1" autofocus>{storm_names[number]}</h2>
       </hgroup>
       <Facts storm={storm}/>
+      <Remark words={season_remark(game, number)}/>
       if game.open_dilemma() is some(dilemma) {
         <Choice storm={storm} dilemma={dilemma}/>
       } else {
@@ -34,6 +38,7 @@ pub view Season(game: Game, number: StormNumber) {
       }
     </section>
   </div>
+  <Notebook game={game} storm={storm}/>
 }
 
 view Choice(storm: Storm, dilemma: Dilemma) {

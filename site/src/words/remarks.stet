@@ -1,0 +1,91 @@
+// What Iris says while she's watching.
+import ../rules/deputy { decide }
+import ../rules/dilemma { Dilemma }
+import ../rules/game { Game, StormNumber }
+import ../rules/record
+import ../rules/storm { Fact }
+import ../rules/tree { Case, Step }
+import ./story { case_name }
+
+pub fn season_remark(game: Game, number: StormNumber) -> Text {
+  if Dilemma.all.last_where(it => game.answer(number, it) is not none) is some(settled) {
+    return reaction(settled, record.cases(game, settled))
+  }
+
+  match record.guess(game, :town, game.almanac.season[number]) {
+    some(guess) => "By my rules, you’re about to {deed(:town, guess.answer)}. No pressure."
+    none => "Don’t mind me. I’ll just watch, and work out your reasons in my notebook below."
+  }
+}
+
+// What she makes of the last of these cases, given those before it.
+pub fn reaction(dilemma: Dilemma, cases: [Case]) -> Text {
+  latest = cases.last() else panic("there's no case to react to")
+  earlier = cases[..cases.size - 1]
+  chosen = deed(dilemma, latest.answer)
+  if earlier.is_empty() {
+    return "So we always {chosen}. This job is easier than I thought!"
+  }
+
+  if decide(earlier, latest.storm).answer == latest.answer {
+    return "I knew you’d {chosen}. {boasts[(latest.number + Int(dilemma) * 2) % boasts.size]}"
+  }
+
+  if earlier.last_where(case => case.storm == latest.storm) is some(twin) {
+    return "But {case_name(twin.number)} was just the same, and you did the opposite! I’ll go by the latest."
+  }
+
+  "Oh! I didn’t think you’d {chosen}. It must be because {reasons(decide(cases, latest.storm).path)}."
+}
+
+const boasts: List<Text> = [
+  "It’s all in the notebook.",
+  "I’m getting the hang of you.",
+  "I’ve underlined it.",
+  "We think so alike.",
+  "You’re very logical.",
+  "I’d already written it down.",
+  "That’s science.",
+]
+
+pub table deed(dilemma: Dilemma, answer: Bool) -> Str {
+  :town   | true  => "favor Gilding"
+  :town   | false => "paint for Sopping"
+  :violet | true  => "skimp on violet"
+  :violet | false => "lay the violet on thick"
+  :supper | true  => "work through supper"
+  :supper | false => "stop for soup"
+}
+
+// A way down her tree, as in "it was Tuesday and there was no goose".
+pub fn reasons(path: [Step]) -> Text {
+  var phrases = path.map(step => reason(step))
+  last = phrases.pop() else return "you always do"
+  if phrases.is_empty() { last } else { "{phrases.join(", ")} and {last}" }
+}
+
+pub fn reason(step: Step) -> Text {
+  match step.question {
+    :falls_on(day) => if step.is_yes { "it was {day.label}" } else { "it wasn’t {day.label}" }
+    :has(fact) => circumstance(fact, step.is_yes)
+  }
+}
+
+table circumstance(fact: Fact, is_so: Bool) -> Str {
+  :rent_due   | true  => "the rent was due"
+  :rent_due   | false => "the rent wasn’t due"
+  :flood      | true  => "there was a flood"
+  :flood      | false => "there was no flood"
+  :low_violet | true  => "the violet was low"
+  :low_violet | false => "the violet wasn’t low"
+  :inspector  | true  => "the inspector was here"
+  :inspector  | false => "there was no inspector"
+  :wedding    | true  => "there was a wedding"
+  :wedding    | false => "there was no wedding"
+  :tired_crew | true  => "the crew was tired"
+  :tired_crew | false => "the crew wasn’t tired"
+  :goose      | true  => "the goose was here"
+  :goose      | false => "there was no goose"
+  :kite       | true  => "a kite was flying"
+  :kite       | false => "there was no kite"
+}
