@@ -1,4 +1,5 @@
 import widgets/dialog
+import ./parts/case_file { CaseFile }
 import ./parts/masthead { Masthead }
 import ./rules/game { Game }
 import ./screens/season { Season }
@@ -20,4 +21,5 @@ view Playing(game: Game) {
       else => <h2>"The season is over."</h2>
     }
   </main>
+  <CaseFile game={game}/>
 }

@@ -98,3 +98,21 @@ test "the notebook grows as Iris watches, and she says what she makes of it" {
   play(tab, ["Take that back"])
   expect drawn_tree(tab, :violet) == "Skimp:1"
 }
+
+test "the notebook lists what she saw, and each number opens its case" {
+  tab = open_game(new_game())
+  tab.click("What she saw")
+  expect tab.is_visible("She hasn’t seen anything yet.")
+  play(tab, ["Favor Gilding", "Lay it on thick", "Keep working", "Next storm", "Paint for Sopping"])
+  tab.click(css(".rule-violet .case"))
+  expect tab.texts(css("dialog h2, dialog b"))
+    == ["The First Drizzle", "You chose to lay the violet on thick."]
+  expect tab.texts(css("dialog .facts li")) == ["Monday", "Rent due", "Violet low"]
+  expect painted(tab, "dialog") == [true, false, true]
+
+  play(tab, ["Close", "What she saw"])
+  expect tab.texts(css("tbody td, tbody th")).chunks(6).map(row => row.join(" | ")) == [
+    "Storm 1 | Monday | Rent due, Violet low | Favor Gilding | Lay it on thick | Keep working",
+    "Storm 2 | Tuesday | Flood, Inspector, Crew tired, Goose | Paint for Sopping | – | –",
+  ]
+}

@@ -1,6 +1,6 @@
 .notebook {
   margin-top: 1rem;
-  padding: 1.4rem clamp(0.5rem, 2vw, 1.1rem) 1rem;
+  padding: 1rem clamp(0.5rem, 2vw, 1.1rem) 1rem;
   border-radius: 12px;
   /* These are the holes for the binding, and then the squares of the paper. */
   background:
@@ -16,6 +16,7 @@ h2 { color: var(--blue-ink); font-size: 1.25rem; font-style: italic }
 header p { flex: 1 1 16rem }
 header p, .blank { color: var(--faint-ink); font-size: 0.88rem }
 
+.panel { margin: 0; padding: 0 }
 .rules { display: flex; flex-wrap: wrap; gap: 1rem 0.75rem }
 .rule { flex: 1 1 auto; min-width: min(16rem, 100%); max-width: 100%; text-align: center }
 h3 { margin-bottom: 0.25rem; font-size: 1.05rem }

@@ -1,23 +1,50 @@
-// The deputy's notebook, which has her rules for each dilemma.
+// The deputy's notebook, which has her rules for each dilemma, and the cases behind them.
+import widgets/tabs
 import ../rules/dilemma { Dilemma }
 import ../rules/game { Game }
 import ../rules/record
 import ../rules/storm { Storm }
+import ./logbook { Logbook }
 import ./rule_tree { Branch }
+
+table Part | label: Str {
+  rules    | "Her rules"
+  cases    | "What she saw"
+}
 
 // `storm` is the one on the screen, whose way through her rules is highlighted.
 pub view Notebook(game: Game, storm: Storm?) {
+  var part = Part.rules
+
   <section class="notebook">
     <header>
       <h2>"Iris’s notebook"</h2>
       <p>
-        if storm is not none { "Gold marks the way that this storm takes. " }
-        "The numbers are the cases that she’s going by."
+        if @part == :cases {
+          "She learns from these cases, and from nothing else."
+        } else {
+          if storm is not none { "Gold marks this storm’s way through her rules. " }
+          "Press a number to see that case."
+        }
       </p>
+      <tabs.Tabs
+        id="notebook"
+        aria-label="Notebook"
+        items={Part.all}
+        selected={@part}
+        on.select={@part = value}
+      >
+        view label(item) { {item.label} }
+      </tabs.Tabs>
     </header>
-    <div class="rules">
-      for dilemma in Dilemma.all { <Rule game={game} dilemma={dilemma} storm={storm}/> }
-    </div>
+    <tabs.Panel id="notebook" class="panel">
+      match @part {
+        :rules => <div class="rules">
+          for dilemma in Dilemma.all { <Rule game={game} dilemma={dilemma} storm={storm}/> }
+        </div>
+        :cases => <Logbook game={game}/>
+      }
+    </tabs.Panel>
   </section>
 }
 

@@ -72,6 +72,8 @@ i { position: absolute; top: -0.35rem; color: var(--blue-ink) }
   font-weight: normal;
 }
 
+.case:hover { background: var(--highlighter) }
+
 @media (width < 44rem) {
   .branch { font-size: 0.8rem }
   .branch:has(> .leaf) { grid-template-columns: 2.45rem 0 2.45rem }

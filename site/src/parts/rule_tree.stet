@@ -3,6 +3,7 @@ import ../rules/almanac { season_length }
 import ../rules/dilemma { Dilemma }
 import ../rules/tree { Step, Tree, Verdict }
 import ../words/story { case_name }
+import ./case_file { Citation }
 
 // `reply` is the answer that leads to this branch, which the root doesn't have. `path` is what's
 // left of the highlighted way, or none if that doesn't come through here.
@@ -42,7 +43,14 @@ view Leaf(verdict: Verdict, dilemma: Dilemma, is_reached: Bool) {
     <b>{dilemma.order(verdict.answer)}</b>
     <span class="cases">
       for case in verdict.cases {
-        <span class="case" title={case_name(case.number)}>{short_name(case.number)}</span>
+        <Citation
+          class="plain case"
+          aria-label={case_name(case.number)}
+          dilemma={dilemma}
+          case={case}
+        >
+          {short_name(case.number)}
+        </Citation>
       }
     </span>
   </div>

@@ -1,0 +1,49 @@
+// A table of everything that the deputy has witnessed, in which a coincidence can be spotted.
+import fields
+import extra/data_table { column }
+import ../rules/almanac { season_length }
+import ../rules/dilemma { Dilemma }
+import ../rules/game { Game }
+import ../rules/record { find_case }
+import ../words/story { case_name }
+
+pub data Line { name: Text, day: Text, facts: Text, town: Text, violet: Text, supper: Text }
+
+pub Line is fields.Fields
+
+pub view Logbook(game: Game) {
+  live columns = [
+    column("name", "Case"),
+    column("day", "Day"),
+    column("facts", "What was going on", sortable: false),
+    column("town", "Town"),
+    column("violet", "Violet"),
+    column("supper", "Supper"),
+  ]
+  live table = data_table.table(lines(game), line => line.name, @columns)
+
+  <data_table.Table table={@table} label="What she saw" empty="She hasn’t seen anything yet."/>
+}
+
+fn lines(game: Game) -> List<Line> {
+  var found = List<Line>()
+  for number in 0..season_length + game.lessons.size {
+    case = Dilemma.all.filter_map(it => find_case(game, it, number)).first() else continue
+    facts = case.storm.facts().map(fact => fact.label)
+    found.push(Line {
+      name: case_name(number),
+      day: case.storm.day.label,
+      facts: if facts.is_empty() { "Nothing much" } else { facts.join(", ") },
+      town: order_given(game, :town, number),
+      violet: order_given(game, :violet, number),
+      supper: order_given(game, :supper, number),
+    })
+  }
+
+  found
+}
+
+fn order_given(game: Game, dilemma: Dilemma, number: Size) -> Text {
+  case = find_case(game, dilemma, number) else return "–"
+  dilemma.order(case.answer)
+}
