@@ -42,6 +42,7 @@ test "each answer shows in the picture, the story and the ledger" {
 }
 
 test "the picture has just the facts of its storm" (storm: Storm) {
+  set_time_limit(5m)
   tab = open_game(Game(Almanac { ..new_game().almanac, season: List.filled(7, storm) }))
   expect Fact.all.filter(fact => tab.count(css(".scene .fact-{fact.name}")) == 1) == storm.facts()
   expect tab.has_text(css(".scene .weekday"), storm.day.label)

@@ -67,8 +67,8 @@ pub view Landlord() {
   <Person coat="#8c3b3b" skin="#eab68f">
     <path d="M-13-49h4a9 10 0 0 1 18 0h4v2h-26z" fill={ink}/>
     <path d="M14-12v-52" stroke="#8a5a33" stroke-width="2.5"/>
-    <rect x="-6" y="-78" width="40" height="17" rx="2" fill="white" stroke={ink}/>
-    <text x="14" y="-65.5" font-size="11" font-weight="bold" text-anchor="middle" fill="#b3262b">
+    <rect x="-18" y="-78" width="40" height="17" rx="2" fill="white" stroke={ink}/>
+    <text x="2" y="-65.5" font-size="11" font-weight="bold" text-anchor="middle" fill="#b3262b">
       "RENT"
     </text>
   </Person>

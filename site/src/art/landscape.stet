@@ -2,7 +2,7 @@
 
 // The sky's own color is the picture's background, in scene.css.
 pub table Light | cloud: Literal {
-  overcast      | "#5d6b85"
+  overcast      | "#e6ecf2"
   clear         | "#ffffff"
   dusk          | "#7d70a8"
 }
@@ -34,7 +34,7 @@ pub view Sky(light: Light) {
 view Rain() {
   <g stroke="#eef4fa" stroke-width="2" stroke-linecap="round" stroke-dasharray="9 17" opacity="0.7">
     for streak in 0..12 {
-      <path d="M{45 + streak * 24} {66 + streak % 3 * 9}l-34 130"/>
+      <path d="M{45 + streak * 24} {66 + streak % 3 * 9}l-48 185"/>
     }
   </g>
   <g transform="translate(120 92) scale(1.5)"><Cloud color="#6f7d97"/></g>

@@ -59,12 +59,15 @@ pub table deed(dilemma: Dilemma, answer: Bool) -> Str {
 
 // A way down her tree, as in "it was Tuesday and there was no goose".
 pub fn reasons(path: [Step]) -> Text {
-  var phrases = path.map(step => reason(step))
+  // Once she has said what day it was, she needn't say what days it wasn't.
+  names_day = path.any(step => step.is_yes and step.question is :falls_on(_))
+  told = path.filter(step => step.is_yes or not names_day or step.question is :has(_))
+  var phrases = told.map(step => reason(step))
   last = phrases.pop() else return "you always do"
   if phrases.is_empty() { last } else { "{phrases.join(", ")} and {last}" }
 }
 
-pub fn reason(step: Step) -> Text {
+fn reason(step: Step) -> Text {
   match step.question {
     :falls_on(day) => if step.is_yes { "it was {day.label}" } else { "it wasn’t {day.label}" }
     :has(fact) => circumstance(fact, step.is_yes)
@@ -88,4 +91,15 @@ table circumstance(fact: Fact, is_so: Bool) -> Str {
   :goose      | false => "there was no goose"
   :kite       | true  => "a kite was flying"
   :kite       | false => "there was no kite"
+}
+
+test "she gives her reasons as a person would" {
+  not_monday = Step { question: :falls_on(:monday), is_yes: false }
+  friday = Step { question: :falls_on(:friday), is_yes: true }
+  no_kite = Step { question: :has(:kite), is_yes: false }
+  goose = Step { question: :has(:goose), is_yes: true }
+  expect reasons([not_monday, no_kite, goose])
+    == "it wasn’t Monday, there was no kite and the goose was here"
+  expect reasons([not_monday, no_kite, friday]) == "there was no kite and it was Friday"
+  expect reasons([]) == "you always do"
 }
