@@ -52,7 +52,7 @@ html, body {
 /* A picture, with a sheet of paper beside it. */
 .spread {
   display: grid;
-  grid-template-columns: minmax(0, 1.6fr) minmax(24rem, 1fr);
+  grid-template-columns: minmax(0, var(--picture-share, 1.6fr)) minmax(24rem, 1fr);
   gap: 1rem;
 }
 

@@ -2,6 +2,7 @@ import widgets/dialog
 import ./parts/case_file { CaseFile }
 import ./parts/masthead { Masthead }
 import ./rules/game { Game }
+import ./screens/lessons { Lessons }
 import ./screens/season { Season }
 import ./screens/welcome { Welcome }
 import ./state
@@ -18,7 +19,8 @@ view Playing(game: Game) {
   <main tabindex="-1">
     match game.stage {
       :season(number) => <Season key={number} game={game} number={number}/>
-      else => <h2>"The season is over."</h2>
+      :lessons => <Lessons game={game}/>
+      else => <h2>"Gone to the seaside."</h2>
     }
   </main>
   <CaseFile game={game}/>

@@ -1,12 +1,13 @@
 // A picture of the valley after a storm, with everything that the deputy could notice in it.
 import ../rules/storm { Fact, Storm }
+import ./curtains { Curtains }
 import ./figures {
   Goose, Inspector, Iris, Kite, Landlord, Newlyweds, Painter, Signpost, SoupPot, VioletJar,
 }
 import ./landscape { FarHills, Light, Sky, Valley }
 import ./rainbow { Ladder, Orders, Rainbow }
 
-pub view Scene(storm: Storm, orders: Orders) {
+pub view Scene(storm: Storm, orders: Orders, is_staged: Bool = false) {
   center = if orders.favors_payer == true { 232 } else { 566 }
 
   <svg
@@ -35,6 +36,7 @@ pub view Scene(storm: Storm, orders: Orders) {
     }
     <Crew storm={storm} is_at_supper={orders.works_late == false}/>
     <Onlookers storm={storm}/>
+    if is_staged { <Curtains/> }
   </svg>
 }
 

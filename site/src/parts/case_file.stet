@@ -30,7 +30,7 @@ pub view CaseFile(game: Game) {
           if is_staged { "A storm that you staged" } else { {storm_names[case.number]} }
         </h2>
       </hgroup>
-      <Scene storm={case.storm} orders={orders}/>
+      <Scene storm={case.storm} orders={orders} is_staged={is_staged}/>
       <Facts storm={case.storm}/>
       <p>
         "{predicament(dilemma, case.storm)} "<b>"You chose to {deed(dilemma, case.answer)}."</b>

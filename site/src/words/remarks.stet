@@ -18,6 +18,21 @@ pub fn season_remark(game: Game, number: StormNumber) -> Text {
   }
 }
 
+// Before the first lesson, she lets slip a rule that could do with one.
+pub fn lesson_remark(game: Game) -> Text {
+  if game.lessons.last() is some(lesson) {
+    return reaction(lesson.dilemma, record.cases(game, lesson.dilemma))
+  }
+
+  for dilemma in Dilemma.all {
+    tree = record.rules(game, dilemma) else continue
+    trivia = tree.questions().first_where(it => it.is_trivia()) else continue
+    return "Go and pack! I know just when to {deed(dilemma, true)}. The trick is to ask, “{trivia.words()}”"
+  }
+
+  "Go and pack! I’m almost sure that I understand everything."
+}
+
 // What she makes of the last of these cases, given those before it.
 pub fn reaction(dilemma: Dilemma, cases: [Case]) -> Text {
   latest = cases.last() else panic("there's no case to react to")

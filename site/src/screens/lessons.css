@@ -1,0 +1,66 @@
+.spread { --picture-share: 1.15fr }
+figcaption { margin-top: 8px }
+
+.props { display: grid; grid-template-columns: repeat(auto-fit, minmax(max(7.5rem, 30%), 1fr)); gap: 0.35rem }
+.props > * { width: 100%; min-width: 0; justify-content: start }
+
+.props [aria-pressed="true"] {
+  border-color: var(--primary);
+  background: var(--primary);
+  color: white;
+}
+
+.answers { display: grid; grid-template-columns: 1fr 1fr; gap: 0.35rem }
+.answers button { position: relative; padding-inline: 0.25rem }
+
+small {
+  position: absolute;
+  top: -0.45rem;
+  right: 0.3rem;
+  padding: 0 0.4rem;
+  border: 1px solid #d99a00;
+  border-radius: 1rem;
+  background: var(--highlighter);
+  color: var(--ink);
+  font-size: 0.75rem;
+  font-style: italic;
+  font-weight: normal;
+  line-height: 1.15;
+}
+
+.syllabus {
+  display: grid;
+  grid-template-columns: repeat(3, minmax(0, 1fr)) auto;
+  gap: 0.6rem;
+  margin-top: 1rem;
+  outline: none;
+}
+
+.syllabus > .primary { align-self: center; height: 2.75rem; font-size: 1.05rem }
+
+.lesson {
+  position: relative;
+  display: grid;
+  align-content: start;
+  gap: 0.2rem;
+  padding: 0.4rem 0.7rem 0.55rem;
+  border-radius: 10px;
+  background: #fff3bf;
+  box-shadow: var(--lift);
+}
+
+.lesson button { position: absolute; top: 0.1rem; right: 0.1rem }
+
+.unused {
+  display: grid;
+  place-items: center;
+  border: 2px dashed var(--edge);
+  border-radius: 10px;
+  color: var(--faint-ink);
+  font-style: italic;
+}
+
+@media (width < 56rem) {
+  .syllabus { grid-template-columns: minmax(0, 1fr) }
+  .unused { display: none }
+}

@@ -1,0 +1,102 @@
+// The foreman sets up pretend storms, and settles a dilemma in each while the deputy watches.
+import icons { Icon }
+import ../art/rainbow { Orders }
+import ../art/scene { Scene }
+import ../parts/chips { FactIcon, Facts }
+import ../parts/notebook { Notebook }
+import ../parts/remark { Remark }
+import ../rules/dilemma { Dilemma }
+import ../rules/game { Game, Lesson, max_lessons }
+import ../rules/record
+import ../rules/storm { Fact, Storm, Weekday }
+import ../state
+import ../words/remarks { lesson_remark }
+
+pub view Lessons(game: Game) {
+  var storm = Storm {}
+  left = max_lessons - game.lessons.size
+
+  <div class="spread">
+    <figure class="frame">
+      <Scene
+        storm={@storm}
+        orders={Orders.of(it => record.guess(game, it, @storm)?.answer)}
+        is_staged={true}
+      />
+      <figcaption><Remark words={lesson_remark(game)}/></figcaption>
+    </figure>
+    <section class="sheet">
+      <hgroup>
+        <p class="eyebrow">"{left.with_noun("lesson", "lessons")} left before your train"</p>
+        <h2 tabindex="-1" autofocus>"Stage a lesson"</h2>
+      </hgroup>
+      <p>
+        "Set up a pretend storm, and Iris will show you what she’d do in it. Try to catch her out."
+      </p>
+      <Props storm={edit @storm}/>
+      <p>"To spend a lesson, press the answer that "<em>"you"</em>" would give."</p>
+      for dilemma in Dilemma.all {
+        <Answers game={game} storm={@storm} dilemma={dilemma}/>
+      }
+    </section>
+  </div>
+  <Syllabus lessons={game.lessons}/>
+  <Notebook game={game} storm={@storm}/>
+}
+
+view Props(edit storm: Storm) {
+  <div class="props" role="group" aria-label="Props">
+    <select aria-label="Weekday" value={edit @storm.day}>
+      for day in Weekday.all { <option value={day.name}>{day.label}</option> }
+    </select>
+    for fact in Fact.all {
+      <button aria-pressed={@storm.has(fact)} on.click={@storm.set(fact, not @storm.has(fact))}>
+        <FactIcon fact={fact}/>{fact.label}
+      </button>
+    }
+  </div>
+}
+
+view Answers(game: Game, storm: Storm, dilemma: Dilemma) {
+  hers = record.guess(game, dilemma, storm)?.answer
+
+  <div class="answers" role="group" aria-label={dilemma.question}>
+    for at, answer in [true, false] key at {
+      lesson = Lesson { storm, dilemma, answer }
+      <button
+        class="answer"
+        class.yes={answer}
+        disabled={not game.can_teach(lesson)}
+        on.click={state.play(:teach(lesson))}
+      >
+        <span>{dilemma.order(answer)}</span>
+        if hers == answer { <small>"her pick"</small> }
+      </button>
+    }
+  </div>
+}
+
+view Syllabus(lessons: List<Lesson>) {
+  <div class="syllabus" tabindex="-1">
+    for at in 0..max_lessons {
+      if lessons.get(at) is some(lesson) {
+        <div class="lesson">
+          <b>"Lesson {at + 1}: {lesson.dilemma.order(lesson.answer)}"</b>
+          <button
+            class="ghost icon small"
+            aria-label="Take back lesson {at + 1}"
+            on.click={state.play(:cancel_lesson(at))}
+          >
+            <Icon name={icons.x}/>
+          </button>
+          <Facts storm={lesson.storm}/>
+        </div>
+      } else {
+        <p class="unused">"Lesson {at + 1}"</p>
+      }
+    }
+    <button class="primary" on.click={state.play(:go_on)}>
+      <Icon name={icons.luggage}/>"Go on vacation"
+    </button>
+  </div>
+}

@@ -1,0 +1,51 @@
+import test_tabs { BrowserTab, css }
+import ../helpers { drawn_tree, ledger, open_game, painted, play, remark }
+import ../rules/samples { after_season }
+
+with test_tabs
+
+fn teach(tab: BrowserTab, order: Str) { play(tab, [css(".answers span", text: order)]) }
+
+fn her_picks(tab: BrowserTab) -> List<Text> { tab.texts(css(".answers button:has(small) span")) }
+
+test "props show what she would do, and a lesson cures her of the goose" {
+  tab = open_game(after_season())
+  expect remark(tab).ends_with("skimp on violet. The trick is to ask, “Is the goose here?”")
+  expect her_picks(tab) == ["Favor Gilding", "Skimp", "Keep working"]
+  tab.click("Goose")
+  tab.type("Weekday", "Tuesday")
+  expect her_picks(tab) == ["Favor Gilding", "Lay it on thick", "Stop for soup"]
+  expect painted(tab, ".spread") == [true, false, false]
+  expect drawn_tree(tab, :violet) == "(Is the goose here? Lay it on thick:2,3,6 Skimp:1,4,5,7)"
+
+  teach(tab, "Skimp")
+  expect drawn_tree(tab, :violet)
+    == "(Is the inspector here? Lay it on thick:2,3,6 Skimp:1,4,5,7,L1)"
+  expect remark(tab).ends_with("It must be because there was no inspector.")
+  expect tab.texts(css(".lesson b, .lesson li")) == ["Lesson 1: Skimp", "Tuesday", "Goose"]
+  expect tab.is_visible("2 lessons left before your train") and ledger(tab) == ["12", "12", "18"]
+
+  tab.click(css(".case", text: "L1"))
+  expect tab.texts(css("dialog li, dialog b"))
+    == ["Tuesday", "Goose", "You chose to skimp on violet."]
+}
+
+test "a lesson that contradicts a storm overrules it, and she says so" {
+  tab = open_game(after_season())
+  play(tab, ["Rent due", "Violet low"])
+  teach(tab, "Paint for Sopping")
+  expect remark(tab)
+    == "But Storm 1 was just the same, and you did the opposite! I’ll go by the latest."
+  expect her_picks(tab)[0] == "Paint for Sopping"
+  expect tab.texts(css(".rule-town .leaf .case")).sorted() == ["2", "3", "4", "5", "6", "7", "L1"]
+}
+
+test "there are three lessons, and one that's taken back is forgotten" {
+  tab = open_game(after_season())
+  before = drawn_tree(tab, :town)
+  for order in ["Paint for Sopping", "Skimp", "Keep working"] { teach(tab, order) }
+  expect tab.count(css(".answers button:disabled")) == 6 and drawn_tree(tab, :town) != before
+  tab.double_click("Take back lesson 1")
+  expect tab.texts(css(".lesson b")) == ["Lesson 1: Skimp", "Lesson 2: Keep working"]
+  expect drawn_tree(tab, :town) == before and tab.is_visible("1 lesson left before your train")
+}
