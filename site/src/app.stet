@@ -4,6 +4,7 @@ import ./parts/masthead { Masthead }
 import ./rules/game { Game }
 import ./screens/lessons { Lessons }
 import ./screens/season { Season }
+import ./screens/vacation { Vacation }
 import ./screens/welcome { Welcome }
 import ./state
 
@@ -20,7 +21,8 @@ view Playing(game: Game) {
     match game.stage {
       :season(number) => <Season key={number} game={game} number={number}/>
       :lessons => <Lessons game={game}/>
-      else => <h2>"Gone to the seaside."</h2>
+      :vacation(newest) => <Vacation key={newest} game={game} newest={newest}/>
+      :home => <h2>"Welcome home."</h2>
     }
   </main>
   <CaseFile game={game}/>

@@ -1,0 +1,45 @@
+import test_tabs { BrowserTab, css }
+import ../helpers { ledger, open_game, painted, play }
+import ../rules/samples { after_season, gone_on }
+
+with test_tabs
+
+fn deeds(tab: BrowserTab) -> List<Text> { tab.texts(css(".report b")) }
+
+test "her letters follow her rules, cite the closest cases and move the ledger" {
+  tab = open_game(after_season())
+  play(tab, ["Go on vacation"])
+  expect deeds(tab) == ["favor Gilding", "skimp on violet", "work through supper"]
+  expect painted(tab, ".drawing") == [true, true, true] and ledger(tab) == ["17", "12", "16"]
+
+  play(tab, ["Open the next letter"])
+  expect tab.texts(css(".letter .facts li")) == ["Tuesday", "Flood", "Inspector", "Wedding"]
+  expect deeds(tab) == ["paint for Sopping", "skimp on violet", "stop for soup"]
+  expect tab.texts(css(".report button")) == ["Storm 7", "Storm 7", "Storm 2"]
+  expect tab.texts(css(".report-violet p")) == [
+    "Then the paint. As there was no goose, I told the crew to skimp on violet, as you did in Storm 7. "
+      + "Pip whispered that this time the inspector was here, so I showed him the notebook. "
+      + "The inspector counted six and a bit, and then he saw the full jar.",
+  ]
+  expect tab.texts(css(".report-violet .entries span")) == ["Purse +1", "Good name −4"]
+  expect painted(tab, ".drawing") == [false, true, false] and ledger(tab) == ["16", "5", "20"]
+
+  tab.click(css(".report-supper button"))
+  expect tab.texts(css("dialog h2, dialog b"))
+    == ["The Umbrella Snatcher", "You chose to stop for soup."]
+}
+
+test "an earlier letter can be read again, and keeps its marks" {
+  tab = open_game(gone_on(after_season(), 2))
+  tab.click(css(".report-violet input"))
+  tab.click("Letter 1")
+  expect not tab.is_checked(css(".report-violet input")) and ledger(tab) == ["16", "5", "20"]
+  expect tab.texts(css(".lit > .leaf b")) == ["Favor Gilding", "Skimp", "Keep working"]
+
+  play(tab, ["Open the next letter"])
+  expect tab.texts(css(".letter h2")) == ["The Upward Rain"]
+  tab.reload()
+  tab.click("Letter 2")
+  expect tab.is_checked(css(".report-violet input"))
+    and not tab.is_checked(css(".report-town input"))
+}

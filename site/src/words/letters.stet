@@ -1,0 +1,71 @@
+// The words of Iris's letters.
+import ../rules/almanac { vacation_length }
+import ../rules/deputy { Decision }
+import ../rules/dilemma { Dilemma }
+import ../rules/storm { Storm }
+import ../rules/tree { Step }
+import ./remarks { reasons }
+
+pub data Crisis { title: Text, opening: Text, farewell: Text, postscript: Text }
+
+pub const crises: List<Crisis> = [
+  Crisis {
+    title: "The Turnip Hail",
+    opening: "Your train was hardly round the bend when it began to hail, and the stones were as "
+      + "big as turnips. Everyone looked at me. I looked at my notebook.",
+    farewell: "Yours confidently",
+    postscript: "I am sitting in your chair, but only to keep it warm.",
+  },
+  Crisis {
+    title: "The Shed Splitter",
+    opening: "First of all, nobody is hurt. Lightning struck the paint shed, and we had until "
+      + "sundown to get a rainbow up out of what was left.",
+    farewell: "Yours, slightly singed",
+    postscript: "Your chair is now mostly orange.",
+  },
+  Crisis {
+    title: "The Upward Rain",
+    opening: "Please don’t believe what you read in the papers. It’s true that the rain fell "
+      + "upward for an hour, but I never once departed from your teachings.",
+    farewell: "Yours faithfully, to the letter",
+    postscript: "The goose has applied for a job. Its references are excellent.",
+  },
+  Crisis {
+    title: "The Ladder Lifter",
+    opening: "A whirlwind took the scaffolding, and brought it back in a different order. There "
+      + "was talk of sending for you. I said that there was no need, as I know your mind.",
+    farewell: "Yours, in command",
+    postscript: "If a chair lands near you, it’s yours.",
+  },
+  Crisis {
+    title: "The Big One",
+    opening: "It was the worst storm in forty years, and the whole valley came out afterward to "
+      + "see what we would do. I thought of you, and licked my pencil.",
+    farewell: "Your devoted deputy",
+    postscript: "I’ll meet your train. I have so many new questions.",
+  },
+]
+
+expect crises.size == vacation_length
+
+// The start of a sentence, which goes on to say what she did.
+pub fn reasoning(dilemma: Dilemma, decision: Decision) -> Text {
+  because = reasons(decision.path)
+  match dilemma {
+    :town => "Both towns wanted it. Since {because}, I knew to "
+    :violet => "Then the paint. As {because}, I told the crew to "
+    :supper => "Soon the bell rang. Seeing that {because}, I chose to "
+  }
+}
+
+// Someone speaks up if the stakes weren't the same as in the case that she cites.
+pub fn misgiving(dilemma: Dilemma, storm: Storm, decision: Decision) -> Text? {
+  (first, second) = dilemma.facts()
+  fact = try [second, first].first_where(it => storm.has(it) != decision.precedent.storm.has(it))
+  change = reasons([Step { question: :has(fact), is_yes: storm.has(fact) }])
+  match dilemma {
+    :town => "Big Nell said that this time {change}, but I didn’t see the connection."
+    :violet => "Pip whispered that this time {change}, so I showed him the notebook."
+    :supper => "Old Tam grumbled that this time {change}, but a rule is a rule."
+  }
+}
