@@ -1,7 +1,9 @@
 import widgets/dialog
+import ./art/crayon { Crayon }
 import ./parts/case_file { CaseFile }
 import ./parts/masthead { Masthead }
 import ./rules/game { Game }
+import ./screens/home { Home }
 import ./screens/lessons { Lessons }
 import ./screens/season { Season }
 import ./screens/vacation { Vacation }
@@ -22,8 +24,9 @@ view Playing(game: Game) {
       :season(number) => <Season key={number} game={game} number={number}/>
       :lessons => <Lessons game={game}/>
       :vacation(newest) => <Vacation key={newest} game={game} newest={newest}/>
-      :home => <h2>"Welcome home."</h2>
+      :home => <Home game={game}/>
     }
   </main>
   <CaseFile game={game}/>
+  <Crayon/>
 }

@@ -9,14 +9,13 @@ pub view Drawing(game: Game, letter: LetterNumber) {
   orders = Orders.of(dilemma => record.decision(game, letter, dilemma).answer)
 
   <figure class="drawing">
-    <Crayon/>
     <div class="crayon"><Scene storm={storm} orders={orders}/></div>
     <figcaption>"{describe(orders, storm)}."</figcaption>
   </figure>
 }
 
-// This filter makes every edge waver, and lets the grain of the paper show through.
-view Crayon() {
+// This filter makes every edge waver, and lets the grain of the paper show through. Draw it once.
+pub view Crayon() {
   <svg width="0" height="0" aria-hidden="true">
     <filter id="crayon" color-interpolation-filters="sRGB">
       <feTurbulence type="fractalNoise" baseFrequency="0.05" numOctaves="2" result="waves"/>
