@@ -21,6 +21,7 @@ header p, .blank { color: var(--faint-ink); font-size: 0.88rem }
 .rule { flex: 1 1 auto; min-width: min(16rem, 100%); max-width: 100%; text-align: center }
 h3 { margin-bottom: 0.25rem; font-size: 1.05rem }
 .tree { padding: 4px; overflow-x: auto }
+.overruled { color: var(--red-ink); font-size: 0.88rem; font-style: italic }
 .blank { padding-block: 2rem; font-style: italic }
 
 @media (prefers-reduced-motion: no-preference) {

@@ -4,6 +4,7 @@ import ../rules/dilemma { Dilemma }
 import ../rules/game { Game }
 import ../rules/record
 import ../rules/storm { Storm }
+import ../words/story { case_name }
 import ./logbook { Logbook }
 import ./rule_tree { Branch }
 
@@ -56,6 +57,11 @@ view Rule(game: Game, dilemma: Dilemma, storm: Storm?) {
       <div class="tree" key={tree.questions()}>
         <Branch tree={tree} dilemma={dilemma} path={storm.map(it => tree.path(it))}/>
       </div>
+      for case in record.cases(game, dilemma) if tree.verdict(case.storm).answer != case.answer {
+        <p class="overruled">
+          <s>{case_name(case.number)}</s>" was overruled by an identical case."
+        </p>
+      }
     } else {
       <p class="blank">"She hasn’t seen you settle this yet."</p>
     }

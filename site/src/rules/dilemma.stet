@@ -42,7 +42,7 @@ table scruple(dilemma: Dilemma) -> Stake {
   :supper => Stake { account: :spirits, usual: 1, raised_by: :tired_crew, raised: 4 }
 }
 
-// The two facts that change what's at stake.
+// The two facts that change what's at stake. The first argues for a yes, and the second for a no.
 pub fn Dilemma.facts(self) -> (Fact, Fact) { (temptation(self).raised_by, scruple(self).raised_by) }
 
 pub data Entry { account: Account, amount: Int }

@@ -12,6 +12,8 @@ pub type Tree = leaf(Verdict) | fork(question: Question, yes: Tree, no: Tree)
 // A question that was asked on the way down a tree, and how the storm answered it.
 pub data Step { question: Question, is_yes: Bool }
 
+pub fn Step.fits(self, storm: Storm) -> Bool { storm.answers(@question) == @is_yes }
+
 pub fn Tree.verdict(self, storm: Storm) -> Verdict {
   match self {
     :leaf(verdict) => verdict

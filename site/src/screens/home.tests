@@ -28,8 +28,10 @@ test "it says which coincidence a lesson cured, and the lessons can be tried aga
   tab = open_game(gone_on(game, 6))
   expect tab.texts(css(".findings dd")) == ["15", "5"]
   expect tab.texts(css(".coincidences p")) == [
-    "In your seven storms, the goose was here exactly when the inspector was here. Her rules pay it no mind.",
-    "In your seven storms, it was Tuesday exactly when the crew was tired. It’s still in her rules.",
+    "In your seven storms, the goose was here exactly when the inspector was here. "
+      + "To her credit, she doesn’t ask, “Is the goose here?”",
+    "In your seven storms, it was Tuesday exactly when the crew was tired. "
+      + "To this day she asks, “Is it Tuesday?”",
   ]
 
   play(tab, ["Go back and try other lessons"])

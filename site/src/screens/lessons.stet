@@ -34,7 +34,11 @@ pub view Lessons(game: Game) {
         "Set up a pretend storm, and Iris will show you what she’d do in it. Try to catch her out."
       </p>
       <Props storm={edit @storm}/>
-      <p>"To spend a lesson, press the answer that "<em>"you"</em>" would give."</p>
+      if left > 0 {
+        <p>"To spend a lesson, press the answer that you would give."</p>
+      } else {
+        <p>"You’re out of lessons, unless you take one back."</p>
+      }
       for dilemma in Dilemma.all {
         <Answers game={game} storm={@storm} dilemma={dilemma}/>
       }

@@ -36,6 +36,7 @@ test "a lesson that contradicts a storm overrules it, and she says so" {
   teach(tab, "Paint for Sopping")
   expect remark(tab)
     == "But Storm 1 was just the same, and you did the opposite! I’ll go by the latest."
+  expect tab.texts(css(".overruled")) == ["Storm 1 was overruled by an identical case."]
   expect her_picks(tab)[0] == "Paint for Sopping"
   expect tab.texts(css(".rule-town .leaf .case")).sorted() == ["2", "3", "4", "5", "6", "7", "L1"]
 }
@@ -45,6 +46,7 @@ test "there are three lessons, and one that's taken back is forgotten" {
   before = drawn_tree(tab, :town)
   for order in ["Paint for Sopping", "Skimp", "Keep working"] { teach(tab, order) }
   expect tab.count(css(".answers button:disabled")) == 6 and drawn_tree(tab, :town) != before
+  expect tab.is_visible("You’re out of lessons, unless you take one back.")
   tab.double_click("Take back lesson 1")
   expect tab.texts(css(".lesson b")) == ["Lesson 1: Skimp", "Lesson 2: Keep working"]
   expect drawn_tree(tab, :town) == before and tab.is_visible("1 lesson left before your train")

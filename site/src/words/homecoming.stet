@@ -33,6 +33,7 @@ table trouble(account: Account) -> Str {
 pub fn confession(coincidence: Coincidence, is_believed: Bool) -> Text {
   trivia = reasons([Step { question: coincidence.trivia, is_yes: true }])
   fact = reasons([Step { question: :has(coincidence.fact), is_yes: true }])
-  moral = if is_believed { "It’s still in her rules." } else { "Her rules pay it no mind." }
+  habit = if is_believed { "To this day she asks" } else { "To her credit, she doesn’t ask" }
+  moral = "{habit}, “{coincidence.trivia.words()}”"
   "In your seven storms, {trivia} exactly when {fact}. {moral}"
 }

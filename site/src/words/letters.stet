@@ -1,9 +1,9 @@
 // The words of Iris's letters.
 import ../rules/almanac { vacation_length }
-import ../rules/deputy { Decision }
+import ../rules/deputy { Decision, decide }
 import ../rules/dilemma { Dilemma }
 import ../rules/storm { Storm }
-import ../rules/tree { Step }
+import ../rules/tree { Case, Step }
 import ./remarks { reasons }
 
 pub data Crisis { title: Text, opening: Text, farewell: Text, postscript: Text }
@@ -58,14 +58,28 @@ pub fn reasoning(dilemma: Dilemma, decision: Decision) -> Text {
   }
 }
 
-// Someone speaks up if the stakes weren't the same as in the case that she cites.
+// Someone speaks up if this storm differs from the one she cites in a way that tells against her.
 pub fn misgiving(dilemma: Dilemma, storm: Storm, decision: Decision) -> Text? {
-  (first, second) = dilemma.facts()
-  fact = try [second, first].first_where(it => storm.has(it) != decision.precedent.storm.has(it))
-  change = reasons([Step { question: :has(fact), is_yes: storm.has(fact) }])
+  (favors_yes, favors_no) = dilemma.facts()
+  arguments = [
+    Step { question: :has(favors_no), is_yes: decision.answer },
+    Step { question: :has(favors_yes), is_yes: not decision.answer },
+  ]
+
+  change = reasons([
+    try arguments.first_where(it => it.fits(storm) and not it.fits(decision.precedent.storm)),
+  ])
   match dilemma {
     :town => "Big Nell said that this time {change}, but I didn’t see the connection."
     :violet => "Pip whispered that this time {change}, so I showed him the notebook."
     :supper => "Old Tam grumbled that this time {change}, but a rule is a rule."
   }
+}
+
+test "nobody complains of a difference that's on her side" {
+  watched = Storm { inspector: true }
+  skimped = decide([Case { number: 0, storm: Storm {}, answer: true }], watched)
+  lavished = decide([Case { number: 0, storm: Storm {}, answer: false }], watched)
+  expect misgiving(:violet, watched, skimped) is not none
+  expect misgiving(:violet, watched, lavished) is none
 }
