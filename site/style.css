@@ -72,7 +72,7 @@ html, body {
 
 h1, h2, h3, p, figure { margin: 0 }
 h2 { font-size: 1.5rem }
-h2:focus { outline: none }
+h2:focus, main:focus { outline: none }
 
 /* A dilemma's two answers have the same two tints wherever they appear. */
 .answer {

@@ -1,7 +1,7 @@
 import test_tabs { css, open_tab, wait }
 import ./helpers { drawn_tree, ledger, open_game, painted, play, remark }
 import ./rules/almanac { Almanac }
-import ./rules/samples { new_game }
+import ./rules/samples { after_season, new_game }
 import ./rules/storm { Fact, Storm }
 
 with test_tabs
@@ -116,4 +116,21 @@ test "the notebook lists what she saw, and each number opens its case" {
     "Storm 1 | Monday | Rent due, Violet low | Favor Gilding | Lay it on thick | Keep working",
     "Storm 2 | Tuesday | Flood, Inspector, Crew tired, Goose | Paint for Sopping | – | –",
   ]
+}
+
+test "every screen fits a phone, and a new letter is shown from its top" {
+  set_time_limit(2m)
+  tab = open_game(new_game())
+  tab.resize(360, 700)
+  expect not tab.overflows_horizontally(css("html"))
+
+  later = open_game(after_season())
+  later.resize(360, 700)
+  for _ in 0..6 {
+    expect not later.overflows_horizontally(css("html"))
+    play(later, [css("main .primary")])
+    expect later.bounding_box(css("h1")).y >= 0.0
+  }
+
+  expect later.is_visible("Home again") and not later.overflows_horizontally(css("html"))
 }

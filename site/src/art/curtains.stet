@@ -9,7 +9,7 @@ pub view Curtains() {
 }
 
 view Drape() {
-  <path d="M-2 0H96Q84 170 14 262Q22 340 12 422H-2z"/>
-  <path d="M30 0Q30 160 6 258M62 0Q56 165 10 260" fill="none"/>
+  <path d="M-2 0H56Q44 150 14 262Q22 340 12 422H-2z"/>
+  <path d="M18 0Q18 160 4 258M38 0Q32 155 9 260" fill="none"/>
   <path d="M-2 266l19-6" stroke="#f4bd2c" stroke-width="8" stroke-linecap="round"/>
 }

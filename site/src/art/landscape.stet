@@ -60,7 +60,7 @@ pub view Valley(is_flooded: Bool) {
   <path d="M0 366Q200 344 400 360T800 358V420H0z" fill="#6ba75f"/>
   <g font-size="14" font-style="italic" text-anchor="middle" fill="#1f4026">
     <text x="231" y="320">"Upper Gilding"</text>
-    <text x="560" y="349">"Little Sopping"</text>
+    <text x="568" y="349">"Little Sopping"</text>
   </g>
 }
 

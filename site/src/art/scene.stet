@@ -55,10 +55,10 @@ view Crew(storm: Storm, is_at_supper: Bool) {
 }
 
 view Onlookers(storm: Storm) {
-  <g class="weekday"><At x={62}><Signpost words={storm.day.label}/></At></g>
+  <g class="weekday"><At x={70}><Signpost words={storm.day.label}/></At></g>
   if storm.rent_due { <g class="fact-rent_due"><At x={152}><Landlord/></At></g> }
   if storm.wedding { <g class="fact-wedding"><At x={252}><Newlyweds/></At></g> }
-  if storm.kite { <g class="fact-kite"><At x={790}><Kite/></At></g> }
+  if storm.kite { <g class="fact-kite"><At x={782}><Kite/></At></g> }
   if storm.inspector {
     <g class="fact-inspector"><At x={755}><Inspector/></At></g>
   }

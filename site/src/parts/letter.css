@@ -22,9 +22,8 @@ h2, .signature { font-size: 1.5rem; font-style: italic }
 
 .report {
   display: grid;
-  grid-template-columns: auto auto;
-  align-items: center;
-  justify-content: space-between;
+  grid-template-columns: 1fr auto;
+  place-items: center start;
   gap: 0.15rem 0.5rem;
   padding-left: 0.7rem;
   border-left: 3px solid var(--edge);

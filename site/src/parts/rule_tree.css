@@ -15,7 +15,7 @@
 .if-yes { grid-area: 4 / 1 }
 .if-no { grid-area: 4 / 3 }
 
-.edge { position: relative; height: 0.9rem; border-top: var(--line) }
+.edge { position: relative; height: 1.1rem; border-top: var(--line) }
 .if-yes > .edge { grid-area: 1 / 3; border-left: var(--line); border-top-left-radius: 10px }
 .if-no > .edge { grid-area: 1 / 1; border-right: var(--line); border-top-right-radius: 10px }
 

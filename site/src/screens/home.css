@@ -14,4 +14,5 @@ dd { margin: 0; font-size: 1.3rem; font-weight: bold; text-align: right }
 .changes { display: flex; flex-wrap: wrap; align-items: baseline; justify-content: space-between; gap: 0 1rem }
 
 .again { display: flex; flex-wrap: wrap; justify-content: center; gap: 0.6rem; margin: 1.5rem 0 2rem }
+.again button:not(.primary) { background: var(--paper); box-shadow: var(--lift) }
 .again button { height: 2.75rem; padding-inline: 1.25rem; font-size: 1.05rem }

@@ -1,4 +1,4 @@
-.spread { --picture-share: 1.15fr }
+.spread { --picture-share: 1.32fr }
 figcaption { margin-top: 8px }
 
 .props { display: grid; grid-template-columns: repeat(auto-fit, minmax(max(7.5rem, 30%), 1fr)); gap: 0.35rem }
@@ -11,11 +11,11 @@ figcaption { margin-top: 8px }
 }
 
 .answers { display: grid; grid-template-columns: 1fr 1fr; gap: 0.35rem }
-.answers button { position: relative; padding-inline: 0.25rem }
+.answers button { position: relative; height: 2.2rem; padding-inline: 0.25rem }
 
 small {
   position: absolute;
-  top: -0.45rem;
+  top: -0.6rem;
   right: 0.3rem;
   padding: 0 0.4rem;
   border: 1px solid #d99a00;
