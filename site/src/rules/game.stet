@@ -83,6 +83,13 @@ pub fn Game.play(edit self, move: Move) {
     every lesson in @lessons { (old @lessons).has(lesson) }
   }
 
+  // An answer is filed under the storm and the dilemma that it was given for.
+  claim if move is :answer(answer)
+      and old @stage is :season(storm)
+      and (old self).open_dilemma() is some(dilemma) {
+    (old self).answer(storm, dilemma) is none and @answer(storm, dilemma) == answer
+  }
+
   // She can't be taught from the seaside.
   claim if old @stage is :vacation(_) | :home {
     @answers == old @answers and @lessons == old @lessons

@@ -52,6 +52,7 @@ pub fn cases(game: Game, dilemma: Dilemma) -> List<Case> {
 
 // The tree that her notebook shows for a dilemma. There's none until she has seen it settled.
 pub fn rules(game: Game, dilemma: Dilemma) -> Tree? {
+  claim if result is some(tree) { tree == learn(cases(game, dilemma)) }
   claim every case: Case {
     if was_witnessed(game, dilemma, case) {
       result is some(tree)

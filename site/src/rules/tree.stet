@@ -24,6 +24,8 @@ pub fn Tree.verdict(self, storm: Storm) -> Verdict {
 
 // The questions that lead to a storm's verdict, from the top of the tree down.
 pub fn Tree.path(self, storm: Storm) -> List<Step> {
+  claim every step in result { step.fits(storm) }
+
   :fork(question, yes, no) = self else return []
   is_yes = storm.answers(question)
   rest = if is_yes { yes.path(storm) } else { no.path(storm) }
