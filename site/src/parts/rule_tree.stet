@@ -42,7 +42,7 @@ view Leaf(verdict: Verdict, dilemma: Dilemma, is_reached: Bool) {
   <div class="leaf answer" class.yes={verdict.answer} aria-current={is_reached}>
     <b>{dilemma.order(verdict.answer)}</b>
     <span class="cases">
-      for case in verdict.cases {
+      for case in verdict.cases.sorted_by(it => it.number) {
         <Citation
           class="plain case"
           aria-label={case_name(case.number)}

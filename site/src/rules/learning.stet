@@ -44,6 +44,20 @@ pub fn learn(cases: [Case]) -> Tree {
   question = best_question(cases) else return :leaf(last_word(cases))
   yes = learn(cases.filter(case => case.storm.answers(question)))
   no = learn(cases.filter(case => not case.storm.answers(question)))
+  join(question, yes, no)
+}
+
+// Overruled cases can leave both sides with the same answer, and then there's nothing to ask.
+fn join(question: Question, yes: Tree, no: Tree) -> Tree {
+  claim every storm: Storm {
+    side = if storm.answers(question) { yes } else { no }
+    result.verdict(storm).answer == side.verdict(storm).answer
+  }
+
+  if yes is :leaf(a) and no is :leaf(b) and a.answer == b.answer {
+    return :leaf(Verdict { answer: a.answer, cases: a.cases + b.cases })
+  }
+
   :fork(question, yes, no)
 }
 

@@ -48,6 +48,11 @@ test "the latest of identical cases wins, even against a majority, in any order"
   expect outline(learn(cases.reversed())) == "false:2"
 }
 
+test "an overruled case leaves no pointless question behind" {
+  expect learned([(Storm { goose: true }, false), (Storm {}, true), (Storm {}, false)])
+    == "false:0,2"
+}
+
 test "every storm that she has seen gets its last answer" (
   answers: List<(Storm, Bool)>,
   repeats: List<(u8, Bool)>,
