@@ -109,7 +109,7 @@ pub view Kite() {
   <path d="M0 0q0-130-42-225" fill="none" stroke="white" stroke-width="0.8"/>
   <g transform="translate(-42 -225) rotate(-18)">
     <path d="M0 0q-12 10-4 20t-8 22" fill="none" stroke="#f9d142" stroke-width="2.5"/>
-    <path d="M0 0l-15-26l15-14l15 14z" fill="#e5484d"/>
+    <path d="M0 0l-15-26l15-14l15 14z" fill="#12838a"/>
     <path d="M0 0v-40l15 14h-30z" fill="#fff6e3"/>
   </g>
 }

@@ -3,7 +3,7 @@ hgroup { margin-top: 1.5rem; text-align: center }
 .affairs { color: var(--ink); font-size: 1.1rem }
 
 .gallery { display: flex; flex-wrap: wrap; justify-content: center; gap: 1.5rem 1rem; margin: 2rem 0 1.5rem }
-.gallery > :global(*) { flex: 1 1 13rem; max-width: 20rem }
+.gallery > :global(*) { flex: 1 1 9rem; max-width: 20rem }
 .gallery > :global(:nth-child(even)) { rotate: -1.8deg }
 
 .findings { display: grid; grid-template-columns: repeat(auto-fit, minmax(min(22rem, 100%), 1fr)); gap: 1rem }

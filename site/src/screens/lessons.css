@@ -13,6 +13,9 @@ figcaption { margin-top: 8px }
 .answers { display: grid; grid-template-columns: 1fr 1fr; gap: 0.35rem }
 .answers button { position: relative; height: 2.2rem; padding-inline: 0.25rem }
 
+/* Her pick is still worth reading when there are no lessons left to give. */
+.answers button:has(small) { opacity: 1 }
+
 small {
   position: absolute;
   top: -0.6rem;
