@@ -24,6 +24,7 @@ test "each answer shows in the picture, the story and the ledger" {
   tab = open_game(new_game())
   expect tab.texts(css(".spread .facts li")) == ["Monday", "Rent due", "Violet low"]
   expect tab.texts(css(".entries span")) == ["Purse +4", "Spirits −1", "Spirits +1", "Purse −4"]
+  expect tab.has_text(css(".dilemma"), "The landlord wants his rent.")
   expect tab.count(css(".rainbow")) == 0
   play(tab, ["Paint for Sopping", "Lay it on thick", "Keep working"])
   expect painted(tab, ".spread") == [false, false, true] and tab.count(css(".wobbly")) == 0

@@ -14,6 +14,10 @@ test "her letters follow her rules, cite the closest cases and move the ledger" 
 
   play(tab, ["Open the next letter"])
   expect tab.texts(css(".letter .facts li")) == ["Tuesday", "Flood", "Inspector", "Wedding"]
+  expect tab.count(css(".drawing .fact-wedding")) == 1
+    and tab.count(css(".drawing .fact-goose")) == 0
+  expect tab.texts(css("figcaption"))
+    == ["An unfinished rainbow over Little Sopping, with a thread of violet."]
   expect deeds(tab) == ["paint for Sopping", "skimp on violet", "stop for soup"]
   expect tab.texts(css(".report button")) == ["Storm 7", "Storm 7", "Storm 2"]
   expect tab.texts(css(".report-violet p")) == [
