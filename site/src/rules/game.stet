@@ -77,10 +77,12 @@ pub fn Game.play(edit self, move: Move) {
     else => old @answers
   }
 
-  claim if move is :teach(lesson) and (old self).can_teach(lesson) {
-    @lessons == old @lessons + [lesson]
-  } else {
-    every lesson in @lessons { (old @lessons).has(lesson) }
+  // The lessons keep their order, which settles which of them overrules which.
+  claim @lessons == match move {
+    :teach(lesson) if (old self).can_teach(lesson) => old @lessons + [lesson]
+    :cancel_lesson(at) if old @stage == :lessons and at < old @lessons.size =>
+      (old @lessons)[..at] + (old @lessons)[at + 1..]
+    else => old @lessons
   }
 
   // An answer is filed under the storm and the dilemma that it was given for.

@@ -51,3 +51,22 @@ test "there are three lessons, and one that's taken back is forgotten" {
   expect tab.texts(css(".lesson b")) == ["Lesson 1: Skimp", "Lesson 2: Keep working"]
   expect drawn_tree(tab, :town) == before and tab.is_visible("1 lesson left before your train")
 }
+
+test "the lesson that's taken back is the one whose button was pressed" {
+  (button, left) = each(
+    ("Take back lesson 2", "Lesson 1: Paint for Sopping, Lesson 2: Keep working"),
+    ("Take back lesson 3", "Lesson 1: Paint for Sopping, Lesson 2: Skimp"),
+  )
+  tab = open_game(after_season())
+  for order in ["Paint for Sopping", "Skimp", "Keep working"] { teach(tab, order) }
+  play(tab, [button])
+  expect tab.texts(css(".lesson b")).join(", ") == left
+}
+
+test "taking back a lesson restores the one that it overruled" {
+  tab = open_game(after_season())
+  for order in ["Skimp", "Lay it on thick", "Skimp"] { teach(tab, order) }
+  expect her_picks(tab)[1] == "Skimp" and tab.texts(css(".overruled s")) == ["Lesson 2"]
+  play(tab, ["Take back lesson 3"])
+  expect her_picks(tab)[1] == "Lay it on thick" and tab.texts(css(".overruled s")) == ["Lesson 1"]
+}
