@@ -1,7 +1,7 @@
 import test_tabs { css, open_tab, wait }
 import ./helpers { drawn_tree, ledger, open_game, painted, play, remark }
 import ./rules/almanac { Almanac }
-import ./rules/samples { after_season, new_game }
+import ./rules/samples { after_season, gone_on, new_game }
 import ./rules/storm { Fact, Storm }
 
 with test_tabs
@@ -78,6 +78,20 @@ test "a saved game that skipped its season isn't believed" {
   tab.store(:local, "foreman", saved.replace(`{"season":0}`, `"home"`))
   tab.reload()
   expect tab.is_visible("Start the season")
+}
+
+test "a saved game with the same mark 20 times isn't believed" {
+  tab = open_game(gone_on(after_season(), 6))
+  saved = tab.stored(:local, "foreman") else panic("it was just saved")
+  times = each(1, 20)
+  marks = List.filled(times, `{"letter":0,"dilemma":"town"}`).join(",")
+  tab.store(:local, "foreman", saved.replace(`"objections":[]`, `"objections":` + "[{marks}]"))
+  tab.reload()
+  if times == 1 {
+    expect tab.texts(css(".findings dd")) == ["14", "10"]
+  } else {
+    expect tab.is_visible("Start the season")
+  }
 }
 
 test "the notebook grows as Iris watches, and she says what she makes of it" {

@@ -42,6 +42,12 @@ pub type Game {
     else => @answers.size == season_length * answers_per_storm
   }
   claim @lessons.size <= max_lessons
+  // A decision is marked at most once, and only after its letter has come.
+  // allow(slow-guard): there are only 15 different marks, so a long list fails by its 16th.
+  claim every later in 0..@objections.size {
+    every earlier in 0..later { @objections[earlier] != @objections[later] }
+  }
+  claim every objection in @objections { objection.letter < @stage.letter_count() }
 
 pub Game is Json
 
@@ -90,6 +96,16 @@ pub fn Game.play(edit self, move: Move) {
       and old @stage is :season(storm)
       and (old self).open_dilemma() is some(dilemma) {
     (old self).answer(storm, dilemma) is none and @answer(storm, dilemma) == answer
+  }
+
+  // A mark stays until it's unmarked, or the foreman goes back to the lessons.
+  claim every mark: Objection {
+    @objections.has(mark) == match move {
+      :object(objection, is_marked) if objection == mark =>
+        is_marked and mark.letter < @stage.letter_count()
+      :rewind if old @stage == :home => false
+      else => (old @objections).has(mark)
+    }
   }
 
   // She can't be taught from the seaside.

@@ -51,3 +51,41 @@ test "a game reads back as it was saved" (moves: List<Move>, is_late: Bool) {
   for move in moves { game.play(move) }
   expect json.try_decode<Game>(json.encode(game)) == game
 }
+
+// Whether the game is read back once this is written into one of its lists, which has to be empty.
+fn is_believed(game: Game, list: Str, items: Str) -> Bool {
+  saved = json.encode(game)
+  expect saved.contains("\"{list}\":[]")
+  json.try_decode<Game>(saved.replace("\"{list}\":[]", "\"{list}\":{items}")) is not none
+}
+
+fn marks_on(letters: [LetterNumber]) -> Text {
+  marks = letters.map(letter => "\{\"letter\":{letter},\"dilemma\":\"town\"}")
+  "[{marks.join(",")}]"
+}
+
+fn lessons_of(count: Size) -> Text {
+  "[{List.filled(count, `{"storm":{},"dilemma":"town","answer":true}`).join(",")}]"
+}
+
+test "a saved game can't repeat a mark, or have one on a letter that hasn't come" {
+  two_letters = gone_on(after_season(), 2)
+  expect is_believed(two_letters, "objections", marks_on([1, 0]))
+  expect not is_believed(two_letters, "objections", marks_on([1, 0, 1]))
+  expect not is_believed(two_letters, "objections", marks_on([2]))
+  expect not is_believed(after_season(), "objections", marks_on([0]))
+}
+
+test "a saved game can't have a fourth lesson, an early one, or an answer ahead of its storm" {
+  expect is_believed(after_season(), "lessons", lessons_of(3))
+  expect not is_believed(after_season(), "lessons", lessons_of(4))
+  expect not is_believed(new_game(), "lessons", lessons_of(1))
+  expect is_believed(new_game(), "answers", "[true,true,true]")
+  expect not is_believed(new_game(), "answers", "[true,true,true,true]")
+}
+
+test "any marks that can be made read back as they were saved" (marks: List<(Objection, Bool)>) {
+  var game = gone_on(after_season(), each(1..=6))
+  for (objection, is_marked) in marks { game.play(:object(objection, is_marked)) }
+  expect json.try_decode<Game>(json.encode(game)) == game
+}
