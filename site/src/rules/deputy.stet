@@ -1,5 +1,5 @@
 // How the deputy decides when she's on her own.
-import ./learning { go_the_same_way, learn }
+import ./learning { go_the_same_way, learn, same_way_same_path }
 import ./storm { Storm }
 import ./tree { Case, Step }
 
@@ -12,6 +12,7 @@ pub fn decide(cases: [Case], storm: Storm) -> Decision {
   claim result.path == learn(cases).path(storm)
   claim cases.has(result.precedent) and result.precedent.answer == result.answer
   claim go_the_same_way(learn(cases), result.precedent.storm, storm)
+  claim every step in result.path { step.fits(result.precedent.storm) }
 
   // In a storm that she has seen before, she never does what the foreman never did there.
   claim if cases.any(case => case.storm == storm) {
@@ -22,6 +23,7 @@ pub fn decide(cases: [Case], storm: Storm) -> Decision {
   verdict = tree.verdict(storm)
   closest = verdict.cases.min_by(case => (case.storm.distance(storm), -case.number))
   precedent = closest else panic("every leaf cites a case")
+  proof same_way_same_path(tree, precedent.storm, storm)
   Decision { answer: verdict.answer, path: tree.path(storm), precedent }
 }
 

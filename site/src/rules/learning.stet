@@ -19,6 +19,15 @@ pub spec fn go_the_same_way(tree: Tree, a: Storm, b: Storm) -> Bool {
   }
 }
 
+pub proof fn same_way_same_path(tree: Tree, a: Storm, b: Storm) {
+  require go_the_same_way(tree, a, b)
+  claim every step in tree.path(b) { step.fits(a) }
+
+  if tree is :fork(question, yes, no) {
+    if a.answers(question) { same_way_same_path(yes, a, b) } else { same_way_same_path(no, a, b) }
+  }
+}
+
 // The tree's verdict on this storm cites at least one case. Each is among `cases`, got the same
 // answer, and takes the same way down the tree.
 pub spec fn is_grounded(tree: Tree, storm: Storm, cases: [Case]) -> Bool {

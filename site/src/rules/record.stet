@@ -5,7 +5,7 @@ import ./dilemma { Account, Dilemma, Entry, total }
 import ./game { Game, LetterNumber }
 import ./learning { go_the_same_way, is_overruled, learn }
 import ./storm { Storm }
-import ./tree { Case, Tree }
+import ./tree { Case, Tree, leads_to }
 
 pub const opening_balance = 5
 
@@ -80,6 +80,11 @@ pub fn decision(game: Game, letter: LetterNumber, dilemma: Dilemma) -> Decision 
     and result.path == tree.path(storm)
     and go_the_same_way(tree, result.precedent.storm, storm)
   claim was_witnessed(game, dilemma, result.precedent) and result.precedent.answer == result.answer
+
+  // Her reasons are a whole way down her tree to what she did, and none of them is false, either of
+  // that day's storm or of the case that she cites.
+  claim rules(game, dilemma) is some(tree) and leads_to(tree, result.path, result.answer)
+  claim every step in result.path { step.fits(storm) and step.fits(result.precedent.storm) }
 
   decide(cases(game, dilemma), game.almanac.vacation[letter])
 }

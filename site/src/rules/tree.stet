@@ -22,9 +22,27 @@ pub fn Tree.verdict(self, storm: Storm) -> Verdict {
   }
 }
 
+// Someone who starts at the top of the tree, and takes these steps, is asked just their questions
+// and ends on a leaf that has this answer.
+pub spec fn leads_to(tree: Tree, steps: [Step], answer: Bool) -> Bool {
+  match tree {
+    :leaf(verdict) => steps.is_empty() and verdict.answer == answer
+    :fork(question, yes, no) => {
+      step = steps.first() else return false
+      step.question == question
+        and if step.is_yes {
+          leads_to(yes, steps[1..], answer)
+        } else {
+          leads_to(no, steps[1..], answer)
+        }
+    }
+  }
+}
+
 // The questions that lead to a storm's verdict, from the top of the tree down.
 pub fn Tree.path(self, storm: Storm) -> List<Step> {
   claim every step in result { step.fits(storm) }
+  claim leads_to(self, result, @verdict(storm).answer)
 
   :fork(question, yes, no) = self else return []
   is_yes = storm.answers(question)
