@@ -14,6 +14,12 @@ pub fn decide(cases: [Case], storm: Storm) -> Decision {
   claim go_the_same_way(learn(cases), result.precedent.storm, storm)
   claim every step in result.path { step.fits(result.precedent.storm) }
 
+  // No case on her leaf is closer, and none that's as close is later.
+  claim every other in learn(cases).verdict(storm).cases {
+    gap = other.storm.distance(storm) - result.precedent.storm.distance(storm)
+    gap > 0 or (gap == 0 and other.number <= result.precedent.number)
+  }
+
   // In a storm that she has seen before, she never does what the foreman never did there.
   claim if cases.any(case => case.storm == storm) {
     cases.any(case => case.storm == storm and case.answer == result.answer)

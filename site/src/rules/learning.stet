@@ -39,6 +39,11 @@ pub spec fn is_grounded(tree: Tree, storm: Storm, cases: [Case]) -> Bool {
   }
 }
 
+spec fn question_count(tree: Tree) -> Int {
+  :fork(_, yes, no) = tree else return 0
+  1 + question_count(yes) + question_count(no)
+}
+
 pub fn learn(cases: [Case]) -> Tree {
   proved require not cases.is_empty()
   claim every case in cases {
@@ -46,6 +51,14 @@ pub fn learn(cases: [Case]) -> Tree {
   }
 
   claim every storm: Storm { is_grounded(result, storm, cases) }
+
+  // A case that the tree agrees with is listed on its own leaf, and so can be cited.
+  claim every case in cases {
+    verdict = result.verdict(case.storm)
+    if verdict.answer == case.answer { verdict.cases.has(case) }
+  }
+
+  claim question_count(result) < cases.size
   claim terminates
   decreases cases.size
 

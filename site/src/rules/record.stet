@@ -21,6 +21,14 @@ spec fn was_witnessed(game: Game, dilemma: Dilemma, case: Case) -> Bool {
   lesson.dilemma == dilemma and lesson.storm == case.storm and lesson.answer == case.answer
 }
 
+spec fn is_last_of_its_kind(game: Game, dilemma: Dilemma, case: Case) -> Bool {
+  every other: Case {
+    if was_witnessed(game, dilemma, other) and other.storm == case.storm {
+      other.number <= case.number
+    }
+  }
+}
+
 pub fn find_case(game: Game, dilemma: Dilemma, number: Size) -> Case? {
   if number < season_length {
     return Case {
@@ -35,14 +43,24 @@ pub fn find_case(game: Game, dilemma: Dilemma, number: Size) -> Case? {
   Case { number, storm: lesson.storm, answer: lesson.answer }
 }
 
+// They're in the order that they happened, so none is counted twice.
+spec fn are_in_order(cases: [Case]) -> Bool {
+  every later in 0..cases.size {
+    every earlier in 0..later { cases[earlier].number < cases[later].number }
+  }
+}
+
 pub fn cases(game: Game, dilemma: Dilemma) -> List<Case> {
   claim every case: Case { result.has(case) == was_witnessed(game, dilemma, case) }
+  claim are_in_order(result)
 
   var found = List<Case>()
   for number in 0..season_length + game.lessons.size {
     invariant every case: Case {
       found.has(case) == (case.number < number and was_witnessed(game, dilemma, case))
     }
+
+    invariant are_in_order(found)
 
     if find_case(game, dilemma, number) is some(case) { found.push(case) }
   }
@@ -61,12 +79,24 @@ pub fn rules(game: Game, dilemma: Dilemma) -> Tree? {
     }
   }
 
+  // Whatever came before it, the last answer that a storm got is the one that her tree gives.
+  claim every case: Case {
+    if was_witnessed(game, dilemma, case) and is_last_of_its_kind(game, dilemma, case) {
+      result is some(tree) and tree.verdict(case.storm).answer == case.answer
+    }
+  }
+
   seen = cases(game, dilemma)
   if seen.is_empty() { none } else { learn(seen) }
 }
 
 // What she would do in any storm, going by what she has seen so far.
 pub fn guess(game: Game, dilemma: Dilemma, storm: Storm) -> Decision? {
+  claim match rules(game, dilemma) {
+    some(tree) => result is some(hers) and hers.answer == tree.verdict(storm).answer
+    none => result is none
+  }
+
   seen = cases(game, dilemma)
   if seen.is_empty() { none } else { decide(seen, storm) }
 }
