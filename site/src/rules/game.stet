@@ -59,6 +59,11 @@ pub fn Game.answer(self, storm: StormNumber, dilemma: Dilemma) -> Bool? {
 
 // The dilemma that's waiting for the foreman.
 pub fn Game.open_dilemma(self) -> Dilemma? {
+  claim result == match @stage {
+    :season(storm) => Dilemma.all.first_where(dilemma => @answer(storm, dilemma) is none)
+    else => none
+  }
+
   :season(storm) = @stage else return none
   Dilemma.all.get(@answers.size - storm * answers_per_storm)
 }
@@ -70,6 +75,16 @@ pub fn Game.can_take_back(self) -> Bool {
 // Giving the same lesson twice in a row would only waste one.
 pub fn Game.can_teach(self, lesson: Lesson) -> Bool {
   @stage == :lessons and @lessons.size < max_lessons and @lessons.last() != lesson
+}
+
+// How many screens come before this one.
+spec fn progress(stage: Stage) -> Int {
+  match stage {
+    :season(storm) => storm
+    :lessons => season_length
+    :vacation(newest) => season_length + 1 + newest
+    :home => season_length + 1 + vacation_length
+  }
 }
 
 // A move that doesn't fit the game's stage does nothing.
@@ -96,6 +111,21 @@ pub fn Game.play(edit self, move: Move) {
       and old @stage is :season(storm)
       and (old self).open_dilemma() is some(dilemma) {
     (old self).answer(storm, dilemma) is none and @answer(storm, dilemma) == answer
+  }
+
+  // Once a storm has passed, its answers stand.
+  claim every storm: StormNumber {
+    if storm < progress(old @stage) {
+      every dilemma: Dilemma { @answer(storm, dilemma) == (old self).answer(storm, dilemma) }
+    }
+  }
+
+  // The game goes on whenever no dilemma is waiting, and skips no storm or letter.
+  claim match move {
+    :go_on if (old self).open_dilemma() is none and old @stage != :home =>
+      progress(@stage) == progress(old @stage) + 1
+    :rewind if old @stage == :home => @stage == :lessons
+    else => @stage == old @stage
   }
 
   // A mark stays until it's unmarked, or the foreman goes back to the lessons.

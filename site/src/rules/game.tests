@@ -89,3 +89,9 @@ test "any marks that can be made read back as they were saved" (marks: List<(Obj
   for (objection, is_marked) in marks { game.play(:object(objection, is_marked)) }
   expect json.try_decode<Game>(json.encode(game)) == game
 }
+
+test "a lesson can't be given twice in a row, before the season ends or after leaving" {
+  var game = each(new_game(), after_season(), gone_on(after_season(), 1))
+  for _ in 0..2 { game.play(:teach(lesson)) }
+  expect game.lessons.size == if game.stage == :lessons { 1 } else { 0 }
+}
