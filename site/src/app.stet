@@ -10,6 +10,9 @@ import ./screens/vacation { Vacation }
 import ./screens/welcome { Welcome }
 import ./state
 
+// No handler saves a game without the check that another tab hasn't played on.
+claim never uses Storage.set except [state.replace_shown]
+
 view Page() {
   <div id="top" class="page light">
     if state.game is some(game) { <Playing game={game}/> } else { <Welcome/> }

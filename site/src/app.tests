@@ -1,6 +1,7 @@
-import test_tabs { css, open_tab, wait }
-import ./helpers { drawn_tree, ledger, open_game, painted, play, remark }
+import test_tabs { BrowserTab, css, open_tab, wait }
+import ./helpers { as_saved, drawn_tree, ledger, open_game, painted, play, remark }
 import ./rules/almanac { Almanac }
+import ./rules/game { Lesson }
 import ./rules/samples { after_season, gone_on, new_game }
 import ./rules/storm { Fact, Storm }
 
@@ -62,6 +63,56 @@ test "two tabs play the same game" {
   second.click("Skimp")
   wait(1s)
   expect ledger(first) == ["12", "3", "4"] and first.screen() == second.screen()
+}
+
+// Another tab saves this game, and this one misses it, as it would if it were frozen.
+fn fall_behind(tab: BrowserTab, game: Game) {
+  tab.store(:local, "foreman", as_saved(game), is_heard: false)
+}
+
+test "a tab that has fallen behind files no answer under a dilemma that it didn't show" {
+  tab = open_game(new_game())
+  var ahead = new_game()
+  ahead.play(:answer(false))
+  fall_behind(tab, ahead)
+  play(tab, ["Favor Gilding"])
+  expect tab.stored(:local, "foreman") == as_saved(ahead)
+
+  // It has caught up by now, so its next move counts.
+  play(tab, ["Lay it on thick"])
+  ahead.play(:answer(false))
+  expect tab.stored(:local, "foreman") == as_saved(ahead)
+}
+
+test "a tab that has fallen behind doesn't mark a decision that she no longer makes" {
+  tab = open_game(gone_on(after_season(), 3))
+  var retaught = after_season()
+  retaught.play(:teach(Lesson { storm: Storm { goose: true }, dilemma: :violet, answer: true }))
+  fall_behind(tab, gone_on(retaught, 3))
+  expect tab.texts(css(".report-violet b")) == ["lay the violet on thick"]
+  tab.click(css(".report-violet input"))
+  expect tab.stored(:local, "foreman") == as_saved(gone_on(retaught, 3))
+  expect tab.texts(css(".report-violet b")) == ["skimp on violet"]
+  expect not tab.is_checked(css(".report-violet input"))
+}
+
+test "a title page that has fallen behind doesn't erase the season that another tab began" {
+  tab = open_tab("/")
+  fall_behind(tab, after_season())
+  play(tab, ["Start the season"])
+  expect tab.stored(:local, "foreman") == as_saved(after_season())
+  expect tab.is_visible("Stage a lesson")
+}
+
+test "a case that another tab takes back is no longer shown" {
+  first = open_game(new_game())
+  second = open_tab("/")
+  play(first, ["Favor Gilding", css(".case")])
+  expect first.texts(css("dialog b")) == ["You chose to favor Gilding."]
+  play(second, ["Take that back"])
+  expect first.texts(css("dialog b")) == []
+  play(second, ["Favor Gilding"])
+  expect first.texts(css("dialog b")) == []
 }
 
 test "starting over asks first" {

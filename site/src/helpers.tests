@@ -4,10 +4,12 @@ import ./rules/dilemma { Dilemma }
 import ./rules/game { Game }
 import ./state { pause_between_moves }
 
+pub fn as_saved(game: Game) -> Text { "\{\"game\":{json.encode(game)}}" }
+
 // Opens the page with this game saved in the browser.
 pub fn open_game(game: Game) -> BrowserTab {
   tab = open_blank_tab()
-  tab.store(:local, "foreman", "\{\"game\":{json.encode(game)}}")
+  tab.store(:local, "foreman", as_saved(game))
   tab.visit("/")
   tab
 }

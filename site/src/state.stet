@@ -17,7 +17,7 @@ pub live game = @saved.value.game
 pub action start() {
   skip if running
 
-  @saved.set(Saved { game: Game(deal(Random.below(1 << 40))) })
+  replace_shown(Game(deal(Random.below(1 << 40))))
   Window.scroll_to("top")
   await sleep(pause_between_moves)
 }
@@ -32,9 +32,14 @@ pub action play(move: Move) {
 }
 
 pub fn play_at_once(move: Move) {
-  // If another tab has played on meanwhile, this move was meant for a game that has gone.
+  var next = copy @game else return
+  next.play(move)
+  replace_shown(next)
+}
+
+// If another tab has played on meanwhile, this change was meant for a game that has gone. So it's
+// dropped, and this tab catches up.
+pub fn replace_shown(next: Game) {
   shown = @game
-  @saved.change(it => {
-    if it.game == shown and edit it.game is some(current) { current.play(move) }
-  })
+  @saved.change(it => if it.game == shown { it.game = copy next })
 }

@@ -5,6 +5,7 @@ import ../art/scene { Scene }
 import ../rules/almanac { season_length }
 import ../rules/dilemma { Dilemma }
 import ../rules/game { Game }
+import ../rules/record { find_case }
 import ../rules/tree { Case }
 import ../words/remarks { deed }
 import ../words/story { case_name, predicament, storm_names }
@@ -18,6 +19,13 @@ pub view Citation(dilemma: Dilemma, case: Case, children: view(), ...button) {
 
 // Draw this once, for all the citations on the page.
 pub view CaseFile(game: Game) {
+  // Another tab can take a case back while it's open here.
+  task close_if_forgotten {
+    run while @opened is some((about, shown)) and find_case(game, about, shown.number) != shown
+
+    @opened = none
+  }
+
   (dilemma, case) = @opened else return
   is_staged = case.number >= season_length
   orders = if is_staged { Orders {} } else { Orders.of(it => game.answer(case.number, it)) }
