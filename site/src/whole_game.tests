@@ -28,16 +28,45 @@ fn is_so(question: Str, facts: [Text]) -> Bool {
   )
 }
 
-// Follows a tree in the notebook as a reader would, and returns the selector of the leaf.
-fn follow(tab: BrowserTab, dilemma: Int, facts: [Text]) -> Text {
-  var branch = ".rule-{dilemmas[dilemma]} .tree > .branch"
+// The questions on a way down a tree, and the selector of the leaf that it ends on.
+type Way { questions: List<Text>, leaf: Text }
+
+// Follows a tree in the notebook as a reader would.
+fn follow(tab: BrowserTab, dilemma: Int, facts: [Text]) -> Way {
+  var branch = ".rule-{dilemmas[dilemma]} .tree > .branch", questions = List<Text>()
   while tab.texts(css("{branch} > .question")) is [question] {
+    questions.push(question)
     reply = if is_so(question, facts) { "yes" } else { "no" }
     branch += " > .if-{reply}"
     expect tab.texts(css("{branch} > .edge")) == [reply]
   }
 
-  "{branch} > .leaf"
+  Way { questions, leaf: "{branch} > .leaf" }
+}
+
+const weekdays: List<Text> = [
+  "Monday", "Tuesday", "Wednesday", "Thursday", "Friday", "Saturday", "Sunday",
+]
+
+const props: List<Text> = [
+  "Rent due", "Flood", "Violet low", "Inspector", "Wedding", "Crew tired", "Goose", "Kite",
+]
+
+// The one weekday or fact that a question or a reason is about.
+fn subject(words: Str) -> Text {
+  [only] = (weekdays + props).filter(it => is_so(words, [it])) else panic("can't read: {words}")
+  only
+}
+
+// Whether a reason such as "there was no flood" is true of a storm that has these facts.
+fn is_true(reason: Str, facts: [Text]) -> Bool {
+  facts.has(subject(reason)) != (reason.contains(" no ") or reason.contains("n’t "))
+}
+
+// What follows the first of these openings that a text has, up to `end`.
+fn between(text: Str, openings: [Str], end: Str) -> Text? {
+  opening = try openings.first_where(it => text.contains(it))
+  (try text.cut_text(opening).1).cut_text(end).0
 }
 
 fn play_season(tab: BrowserTab, edit rng: Rng, edit diary: List<DiaryEntry>) {
@@ -69,19 +98,43 @@ fn give_lessons(tab: BrowserTab, edit rng: Rng, edit diary: List<DiaryEntry>) {
   }
 }
 
+// She gives a true reason for each question on her way. Once she has named the day, she leaves out
+// the days that it wasn't.
+fn check_reasons(report: Str, way: Way, facts: [Text]) {
+  because =
+    between(report, [". Since ", ". As ", ". Seeing that "], ", I ") else panic("no reasons")
+  if way.questions.is_empty() {
+    expect because == "you always do"
+    return
+  }
+
+  var asked = way.questions.map(it => subject(it))
+  today = facts[0]
+  if asked.has(today) { asked.retain(it => it == today or not weekdays.has(it)) }
+  listed = because.replace(" and ", ", ")
+  reasons = listed.split_text(", ").list()
+  expect reasons.map(it => subject(it)) == asked
+  for reason in reasons { expect is_true(reason, facts) }
+}
+
 fn check_letter(tab: BrowserTab, diary: [DiaryEntry]) {
   facts = tab.texts(css(".letter .facts li"))
   for dilemma in 0..3 {
-    leaf = follow(tab, dilemma, facts)
+    way = follow(tab, dilemma, facts)
     is_yes = tab.texts(css(".report b"))[dilemma] == yes_deeds[dilemma]
-    expect tab.texts(css("{leaf}[aria-current=true] b")) == [order(dilemma, is_yes)]
+    expect tab.texts(css("{way.leaf}[aria-current=true] b")) == [order(dilemma, is_yes)]
     expect painted(tab, ".drawing")[dilemma] == is_yes
 
     name = tab.texts(css(".report button"))[dilemma]
     cited = diary.first_where(it => it.name == name and it.dilemma == dilemma)
-    expect cited is some(case)
-      and case.is_yes == is_yes
-      and follow(tab, dilemma, case.facts) == leaf
+      else panic("she cites a case that never happened")
+    expect cited.is_yes == is_yes and follow(tab, dilemma, cited.facts) == way
+
+    report = tab.texts(css(".report p"))[dilemma]
+    check_reasons(report, way, facts)
+    if between(report, ["that this time "], ", ") is some(complaint) {
+      expect is_true(complaint, facts) and not is_true(complaint, cited.facts)
+    }
   }
 
   expect tab.count(css(".lit > .leaf")) == 3
@@ -98,7 +151,7 @@ test "the drawn rules explain what was pressed, and every letter follows them" {
   for entry in diary {
     latest =
       diary.last_where(it => it.dilemma == entry.dilemma and it.facts == entry.facts) else entry
-    leaf = follow(tab, entry.dilemma, entry.facts)
+    leaf = follow(tab, entry.dilemma, entry.facts).leaf
     expect tab.texts(css("{leaf} b")) == [order(entry.dilemma, latest.is_yes)]
   }
 
