@@ -98,6 +98,43 @@ fn give_lessons(tab: BrowserTab, edit rng: Rng, edit diary: List<DiaryEntry>) {
   }
 }
 
+fn check_trees(tab: BrowserTab, diary: [DiaryEntry]) {
+  var standing = 0
+  for entry in diary {
+    latest =
+      diary.last_where(it => it.dilemma == entry.dilemma and it.facts == entry.facts) else entry
+    leaf = follow(tab, entry.dilemma, entry.facts).leaf
+    expect tab.texts(css("{leaf} b")) == [order(entry.dilemma, latest.is_yes)]
+
+    // A case is either on its leaf or struck out, and there are no others in either place.
+    if entry.is_yes == latest.is_yes {
+      standing += 1
+      expect tab.texts(css("{leaf} [aria-label='{entry.name}']"))
+        == [entry.name.replace("Storm ", "").replace("Lesson ", "L")]
+    } else {
+      expect tab.texts(css(".rule-{dilemmas[entry.dilemma]} .overruled s")).has(entry.name)
+    }
+  }
+
+  expect tab.count(css(".leaf .case")) == standing
+  expect tab.count(css(".overruled")) == diary.size - standing
+}
+
+fn check_logbook(tab: BrowserTab, diary: [DiaryEntry]) {
+  var rows = Map<Text, List<Text>>()
+  for entry in diary {
+    facts = if entry.facts.size == 1 { "Nothing much" } else { entry.facts[1..].join(", ") }
+    edit row = rows.get_or_insert(entry.name, [entry.name, entry.facts[0], facts, "–", "–", "–"])
+    row[3 + entry.dilemma] = order(entry.dilemma, entry.is_yes)
+  }
+
+  tab.click("What she saw")
+  expect tab.texts(css("thead th"))
+    == ["Case", "Day", "What was going on", "Town", "Violet", "Supper"]
+  expect tab.texts(css("tbody td, tbody th")) == rows.values().flat_map(row => row)
+  tab.click("Her rules")
+}
+
 // She gives a true reason for each question on her way. Once she has named the day, she leaves out
 // the days that it wasn't.
 fn check_reasons(report: Str, way: Way, facts: [Text]) {
@@ -148,13 +185,8 @@ test "the drawn rules explain what was pressed, and every letter follows them" {
   play_season(tab, edit rng, edit diary)
   give_lessons(tab, edit rng, edit diary)
 
-  for entry in diary {
-    latest =
-      diary.last_where(it => it.dilemma == entry.dilemma and it.facts == entry.facts) else entry
-    leaf = follow(tab, entry.dilemma, entry.facts).leaf
-    expect tab.texts(css("{leaf} b")) == [order(entry.dilemma, latest.is_yes)]
-  }
-
+  check_trees(tab, diary)
+  check_logbook(tab, diary)
   for _ in 0..5 {
     play(tab, [css("main .primary")])
     check_letter(tab, diary)

@@ -1,10 +1,9 @@
 // A table of everything that the deputy has witnessed, in which a coincidence can be spotted.
 import fields
 import extra/data_table { column }
-import ../rules/almanac { season_length }
 import ../rules/dilemma { Dilemma }
 import ../rules/game { Game }
-import ../rules/record { find_case }
+import ../rules/record { case_numbers, find_case }
 import ../words/story { case_name }
 
 pub data Line { name: Text, day: Text, facts: Text, town: Text, violet: Text, supper: Text }
@@ -27,8 +26,9 @@ pub view Logbook(game: Game) {
 
 fn lines(game: Game) -> List<Line> {
   var found = List<Line>()
-  for number in 0..season_length + game.lessons.size {
-    case = Dilemma.all.filter_map(it => find_case(game, it, number)).first() else continue
+  for number in case_numbers(game) {
+    case = Dilemma.all.filter_map(it => find_case(game, it, number)).first()
+      else panic("every number has a case")
     facts = case.storm.facts().map(fact => fact.label)
     found.push(Line {
       name: case_name(number),

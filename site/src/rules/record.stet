@@ -68,6 +68,26 @@ pub fn cases(game: Game, dilemma: Dilemma) -> List<Case> {
   found
 }
 
+// The storms and lessons that her notebook lists, which are just those that she learns from.
+pub fn case_numbers(game: Game) -> List<Size> {
+  claim every dilemma: Dilemma {
+    every case in cases(game, dilemma) { result.has(case.number) }
+  }
+
+  claim every number in result {
+    any dilemma: Dilemma {
+      find_case(game, dilemma, number) is some(case) and cases(game, dilemma).has(case)
+    }
+  }
+
+  numbers = List.filled_by(season_length + game.lessons.size, number => Size(number))
+  prove every number: Size {
+    if number < numbers.size { numbers[number] == number and numbers.has(number) }
+  }
+
+  numbers.filter(number => Dilemma.all.any(it => find_case(game, it, number) is not none))
+}
+
 // The tree that her notebook shows for a dilemma. There's none until she has seen it settled.
 pub fn rules(game: Game, dilemma: Dilemma) -> Tree? {
   claim if result is some(tree) { tree == learn(cases(game, dilemma)) }

@@ -70,3 +70,18 @@ test "taking back a lesson restores the one that it overruled" {
   play(tab, ["Take back lesson 3"])
   expect her_picks(tab)[1] == "Lay it on thick" and tab.texts(css(".overruled s")) == ["Lesson 1"]
 }
+
+test "what she saw has each lesson, until it's taken back" {
+  tab = open_game(after_season())
+  teach(tab, "Stop for soup")
+  tab.click("Kite")
+  tab.type("Weekday", "Thursday")
+  teach(tab, "Paint for Sopping")
+  tab.click("What she saw")
+  expect tab.texts(css("tbody tr"))[7..] == [
+    "Lesson 1 Monday Nothing much – – Stop for soup",
+    "Lesson 2 Thursday Kite Paint for Sopping – –",
+  ]
+  play(tab, ["Take back lesson 1"])
+  expect tab.texts(css("tbody tr"))[7..] == ["Lesson 1 Thursday Kite Paint for Sopping – –"]
+}
