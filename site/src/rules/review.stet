@@ -16,11 +16,28 @@ pub data Review {
 
 pub fn Review.of(game: Game) -> Review {
   require game.stage == :home
+  claim every account: Account {
+    result.in_the_red.has(account) == (record.balance(game, account) < 0)
+  }
+
+  claim result.decisions == vacation_length * Dilemma.all.size
+  claim result.upheld + game.objections.size == result.decisions
+
+  // No figure is one that couldn't be so, whatever game was loaded.
+  claim 0 <= result.upheld <= result.decisions and 0 <= result.resting_on_trivia <= result.decisions
 
   var decisions = List<Decision>()
   for letter in 0..vacation_length {
     for dilemma in Dilemma.all { decisions.push(record.decision(game, letter, dilemma)) }
   }
+
+  // No decision is marked twice, so there are no more marks than decisions.
+  proof pigeonhole_in_range(
+    game.objections,
+    mark => mark.letter * Dilemma.all.size + Int(mark.dilemma),
+    0,
+    decisions.size,
+  )
 
   entries = record.deputy_entries(game)
   Review {

@@ -1,6 +1,7 @@
 import test_tabs { css }
 import ../helpers { ledger, open_game, painted, play }
-import ../rules/game { Lesson }
+import ../rules/almanac { Almanac }
+import ../rules/game { Game, Lesson }
 import ../rules/samples { after_season, gone_on, new_game }
 import ../rules/storm { Storm }
 
@@ -49,4 +50,36 @@ test "a foreman who never takes the money comes home to an empty purse" {
   expect tab.has_text(css(".affairs"), "The purse is empty")
   play(tab, ["Play another season"])
   expect tab.is_visible("Storm 1 of 7") and ledger(tab) == ["5", "5", "5"]
+}
+
+// Nothing is going on in any storm but the first. The foreman always favors Gilding, never skimps,
+// and works late in just the first few, so Iris always stops for soup.
+fn home_after(first: Storm, late_nights: Int) -> Game {
+  var game = Game(Almanac {
+    season: [first] + List.filled(6, Storm {}),
+    vacation: List.filled(5, Storm {}),
+    coincidences: [],
+  })
+
+  for storm in 0..7 {
+    for answer in [true, false, storm < late_nights] { game.play(:answer(answer)) }
+    game.play(:go_on)
+  }
+
+  gone_on(game, 6)
+}
+
+test "a balance of 0 isn't in the red" {
+  // Spirits are 5 - 12 for Gilding - 4 for a tired night + 11 for soup.
+  tab = open_game(home_after(Storm { tired_crew: true }, 1))
+  expect ledger(tab) == ["17", "9", "0"] and tab.count(css(".in-the-red")) == 0
+  expect tab.has_text(css(".affairs"), "nothing is in the red")
+}
+
+test "a balance of -1 is in the red" {
+  // Spirits are 5 - 12 for Gilding - 3 for late nights + 9 for soup.
+  tab = open_game(home_after(Storm {}, 3))
+  expect ledger(tab) == ["17", "17", "−1"] and tab.texts(css(".in-the-red")) == ["−1"]
+  expect tab.texts(css(".affairs"))
+    == ["Iris meets your train, with news. Spirits are so low that the crew is on strike."]
 }
