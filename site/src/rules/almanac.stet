@@ -16,7 +16,16 @@ pub data Almanac { season: List<Storm>, vacation: List<Storm>, coincidences: Lis
 
 pub Almanac is Json
 
+spec fn holds_in(coincidence: Coincidence, storm: Storm) -> Bool {
+  storm.answers(coincidence.trivia) == storm.has(coincidence.fact)
+}
+
 pub fn deal(seed: Int) -> Almanac {
+  // The homecoming tells the foreman that this was so.
+  claim every coincidence in result.coincidences {
+    every storm in result.season { holds_in(coincidence, storm) }
+  }
+
   var rng = random.new(seed)
   coincidences = pick_coincidences(edit rng)
   var season = deal_round(edit rng) + deal_round(edit rng)
@@ -64,7 +73,15 @@ fn deal_round(edit rng: Rng) -> List<Storm> {
 
 // Sets a storm's trivia so that every coincidence holds in it, or so that none does.
 fn arrange(edit rng: Rng, edit storm: Storm, coincidences: [Coincidence], holds: Bool) {
-  for coincidence in coincidences {
+  proved require coincidences is [first, second]
+    and first.trivia == :has(:goose)
+    and second.trivia is :falls_on(_)
+  proved require every coincidence in coincidences { coincidence.fact != :goose }
+  claim every coincidence in coincidences { holds_in(coincidence, storm) == holds }
+
+  for at, coincidence in coincidences {
+    invariant every done in coincidences[..at] { holds_in(done, storm) == holds }
+
     is_so = storm.has(coincidence.fact) == holds
     match coincidence.trivia {
       :has(fact) => storm.set(fact, is_so)

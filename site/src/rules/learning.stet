@@ -111,6 +111,8 @@ fn divides(question: Question, cases: [Case]) -> Bool {
 }
 
 fn muddle_after(question: Question, cases: [Case]) -> Int {
+  proved require divides(question, cases)
+
   yes = cases.filter(case => case.storm.answers(question))
   no = cases.filter(case => not case.storm.answers(question))
   muddle(yes) + muddle(no)
@@ -120,7 +122,9 @@ fn muddle_after(question: Question, cases: [Case]) -> Int {
 const muddle_scale = 2520
 
 // How mixed the answers are: their Gini impurity, weighted by how many there are.
-fn muddle(cases: [Case]) -> Int {
+pub fn muddle(cases: [Case]) -> Int {
+  proved require not cases.is_empty()
+
   yeses = cases.count(case => case.answer)
   muddle_scale * yeses * (cases.size - yeses) / cases.size
 }

@@ -136,6 +136,10 @@ pub fn decision(game: Game, letter: LetterNumber, dilemma: Dilemma) -> Decision 
   claim rules(game, dilemma) is some(tree) and leads_to(tree, result.path, result.answer)
   claim every step in result.path { step.fits(storm) and step.fits(result.precedent.storm) }
 
+  // She always has a decision to report. `muddle` could overflow only with millions of cases.
+  claim terminates
+  claim never panics except ["deep recursion", learning.muddle]
+
   decide(cases(game, dilemma), game.almanac.vacation[letter])
 }
 
