@@ -1,6 +1,6 @@
 // The three dilemmas that follow every storm, and what each answer does to the company's ledger.
 import json { Json }
-import ./storm { Fact, Storm }
+import ./storm { Fact, Question, Storm }
 
 pub table Account | label: Str {
   purse           | "Purse"
@@ -60,6 +60,12 @@ pub fn Dilemma.entries(self, storm: Storm, answer: Bool) -> List<Entry> {
   ]
 }
 
+// What she mistakes for a reason really isn't one.
+pub proof fn trivia_changes_no_stakes(dilemma: Dilemma, storm: Storm, answer: Bool) {
+  claim dilemma.entries(storm, answer)
+    == dilemma.entries(Storm { ..storm, day: :monday, goose: false, kite: false }, answer)
+}
+
 pub fn total(entries: [Entry], account: Account) -> Int {
   entries.filter(entry => entry.account == account).sum(entry => entry.amount)
 }
@@ -74,4 +80,11 @@ test "a flood raises the cost of favoring Gilding, and the reward for not doing 
 test "trivia never changes the stakes" (dilemma: Dilemma, storm: Storm, answer: Bool) {
   plain = Storm { ..storm, day: :monday, goose: false, kite: false }
   expect dilemma.entries(storm, answer) == dilemma.entries(plain, answer)
+}
+
+test "a fact is trivia just if no stake depends on it" (fact: Fact) {
+  var storm = Storm {}
+  storm.set(fact, true)
+  expect Question.has(fact).is_trivia()
+    == Dilemma.all.all(it => it.entries(storm, true) == it.entries(Storm {}, true))
 }

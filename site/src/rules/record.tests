@@ -1,5 +1,5 @@
 import ./almanac { deal }
-import ./game { Lesson }
+import ./game { Lesson, Objection }
 import ./samples { after_season, gone_on, new_game }
 
 fn questions(game: Game, dilemma: Dilemma) -> List<Text> {
@@ -35,6 +35,50 @@ test "a lesson mends the rule that it's about, and no other" {
 test "the ledger counts only the letters that have come" {
   expect Account.all.map(it => balance(new_game(), it)) == [5, 5, 5]
   expect Account.all.map(it => balance(gone_on(after_season(), 1), it)) == [17, 12, 16]
+}
+
+// Adds an answer to the purse, the good name and the spirits, without any of the game's own tables.
+fn settle(edit books: List<Int>, storm: Storm, dilemma: Dilemma, is_yes: Bool) {
+  if_yes = match dilemma {
+    :town => [if storm.rent_due { 4 } else { 2 }, 0, if storm.flood { -3 } else { -1 }]
+    :violet => [if storm.low_violet { 3 } else { 1 }, if storm.inspector { -4 } else { -2 }, 0]
+    :supper => [0, if storm.wedding { 3 } else { 2 }, if storm.tired_crew { -4 } else { -1 }]
+  }
+
+  for at, amount in if_yes {
+    books[at] += if is_yes { amount } else { -amount }
+  }
+}
+
+test "the ledger agrees with plain bookkeeping, whatever the lessons and marks" (
+  seed: Int,
+  answers: [Bool; 21],
+  lessons: List<Lesson>,
+  marks: List<Objection>,
+) {
+  almanac = deal(seed)
+  var game = Game(almanac), books: List<Int> = [5, 5, 5]
+  for storm in almanac.season {
+    for dilemma in Dilemma.all {
+      is_yes = answers[game.answers.size]
+      game.play(:answer(is_yes))
+      settle(edit books, storm, dilemma, is_yes)
+    }
+
+    expect Account.all.map(it => balance(game, it)) == books
+    game.play(:go_on)
+  }
+
+  for lesson in lessons { game.play(:teach(lesson)) }
+  for letter, storm in almanac.vacation {
+    game.play(:go_on)
+    for it in Dilemma.all {
+      settle(edit books, storm, it, decision(game, letter, it).answer)
+    }
+
+    for mark in marks { game.play(:object(mark, true)) }
+    expect Account.all.map(it => balance(game, it)) == books
+  }
 }
 
 // This is what makes the game fair: whatever the weather, a simple rule can be taught.
