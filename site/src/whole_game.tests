@@ -14,6 +14,13 @@ const dilemmas: List<Text> = ["town", "violet", "supper"]
 const yes_orders: List<Text> = ["Favor Gilding", "Skimp", "Keep working"]
 const no_orders: List<Text> = ["Paint for Sopping", "Lay it on thick", "Stop for soup"]
 const yes_deeds: List<Text> = ["favor Gilding", "skimp on violet", "work through supper"]
+const no_deeds: List<Text> = ["paint for Sopping", "lay the violet on thick", "stop for soup"]
+
+const headings: List<Text> = [
+  "Favor the town that paid?",
+  "Skimp on violet?",
+  "Work through supper?",
+]
 
 type DiaryEntry { name: Text, facts: List<Text>, dilemma: Int, is_yes: Bool }
 
@@ -99,6 +106,7 @@ fn give_lessons(tab: BrowserTab, edit rng: Rng, edit diary: List<DiaryEntry>) {
 }
 
 fn check_trees(tab: BrowserTab, diary: [DiaryEntry]) {
+  expect dilemmas.flat_map(it => tab.texts(css(".rule-{it} h3"))) == headings
   var standing = 0
   for entry in diary {
     latest =
@@ -154,6 +162,25 @@ fn check_reasons(report: Str, way: Way, facts: [Text]) {
   for reason in reasons { expect is_true(reason, facts) }
 }
 
+fn check_citation(tab: BrowserTab, cited: DiaryEntry) {
+  deed = if cited.is_yes { yes_deeds[cited.dilemma] } else { no_deeds[cited.dilemma] }
+  report = ".report-{dilemmas[cited.dilemma]}"
+  expect tab.texts(css("{report} b")) == [deed]
+  tab.click(css("{report} button"))
+  expect tab.texts(css("dialog .eyebrow, dialog li, dialog b"))
+    == [cited.name] + cited.facts + ["You chose to {deed}."]
+  tab.click("Close")
+}
+
+fn check_caption(tab: BrowserTab, facts: [Text]) {
+  drawn = painted(tab, ".drawing")
+  town = if drawn[0] { "Upper Gilding" } else { "Little Sopping" }
+  violet = if drawn[1] { "a thread" } else { "plenty" }
+  finished = if facts.has("Crew tired") { "A wobbly" } else { "A whole" }
+  shape = if drawn[2] { finished } else { "An unfinished" }
+  expect tab.texts(css("figcaption")) == ["{shape} rainbow over {town}, with {violet} of violet."]
+}
+
 fn check_letter(tab: BrowserTab, diary: [DiaryEntry]) {
   facts = tab.texts(css(".letter .facts li"))
   for dilemma in 0..3 {
@@ -166,6 +193,7 @@ fn check_letter(tab: BrowserTab, diary: [DiaryEntry]) {
     cited = diary.first_where(it => it.name == name and it.dilemma == dilemma)
       else panic("she cites a case that never happened")
     expect cited.is_yes == is_yes and follow(tab, dilemma, cited.facts) == way
+    check_citation(tab, cited)
 
     report = tab.texts(css(".report p"))[dilemma]
     check_reasons(report, way, facts)
@@ -175,6 +203,7 @@ fn check_letter(tab: BrowserTab, diary: [DiaryEntry]) {
   }
 
   expect tab.count(css(".lit > .leaf")) == 3
+  check_caption(tab, facts)
 }
 
 test "the drawn rules explain what was pressed, and every letter follows them" {

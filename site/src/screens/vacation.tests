@@ -31,6 +31,19 @@ test "her letters follow her rules, cite the closest cases and move the ledger" 
   tab.click(css(".report-supper button"))
   expect tab.texts(css("dialog h2, dialog b"))
     == ["The Umbrella Snatcher", "You chose to stop for soup."]
+  expect tab.has_text(css("dialog"), "There’s a leg to go, and the crew is dead tired.")
+}
+
+test "all five letters come before the train, and their drawings hang at home" {
+  tab = open_game(after_season())
+  var captions = List<Text>()
+  for letter in 0..5 {
+    play(tab, [if letter == 0 { "Go on vacation" } else { "Open the next letter" }])
+    captions.append(tab.texts(css(".letter figcaption")))
+  }
+
+  play(tab, ["Take the train home"])
+  expect captions.size == 5 and tab.texts(css(".gallery figcaption")) == captions
 }
 
 test "an earlier letter can be read again, and keeps its marks" {
