@@ -39,6 +39,13 @@ test "each answer shows in the picture, the story and the ledger" {
   play(tab, ["Next storm", "Favor Gilding", "Skimp", "Stop for soup"])
   expect painted(tab, ".spread") == [true, true, false]
   expect ledger(tab) == ["1", "3", "6"]
+  expect tab.texts(css(".ledger dt")) == ["Purse", "Good name", "Spirits"]
+  expect tab.texts(css(".outcomes li")) == [
+    "Sopping watched from its rooftops. Nobody’s mother is speaking to us.",
+    "The inspector counted six and a bit, and then he saw the full jar.",
+    "The crew ate, and slept like puppies. The gap has been remarked on.",
+  ]
+
   play(tab, ["Take that back", "Keep working"])
   expect ledger(tab) == ["1", "7", "−2"] and tab.count(css(".wobbly")) == 1
 }
@@ -54,6 +61,13 @@ test "a double click settles only one dilemma" {
   tab = open_game(new_game())
   tab.double_click(css(".choices .yes"))
   expect tab.texts(css(".dilemma h3")) == ["Skimp on violet?"]
+}
+
+test "a press just after the season starts settles nothing" {
+  tab = open_tab("/")
+  tab.click("Start the season")
+  tab.click("Favor Gilding")
+  expect tab.texts(css(".dilemma h3")) == ["Favor the town that paid?"]
 }
 
 test "two tabs play the same game" {

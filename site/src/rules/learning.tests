@@ -66,4 +66,7 @@ test "every storm that she has seen gets its last answer" (
   }
 
   expect tree.questions().size < seen.size
+  for it in all_questions() {
+    expect tree.questions().has(it) == outline(tree).contains(it.words())
+  }
 }

@@ -16,6 +16,7 @@ test "props show what she would do, and a lesson cures her of the goose" {
   tab.type("Weekday", "Tuesday")
   expect her_picks(tab) == ["Favor Gilding", "Lay it on thick", "Stop for soup"]
   expect painted(tab, ".spread") == [true, false, false]
+  expect tab.texts(css(".lit > .leaf b")) == her_picks(tab)
   expect drawn_tree(tab, :violet) == "(Is the goose here? Lay it on thick:2,3,6 Skimp:1,4,5,7)"
 
   teach(tab, "Skimp")

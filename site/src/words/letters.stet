@@ -83,3 +83,14 @@ test "nobody complains of a difference that's on her side" {
   expect misgiving(:violet, watched, skimped) is not none
   expect misgiving(:violet, watched, lavished) is none
 }
+
+test "a complaint is about a difference that makes her answer cost more or gain less" (
+  dilemma: Dilemma,
+  cited: Case,
+  storm: Storm,
+) {
+  now = dilemma.entries(storm, cited.answer)
+  then = dilemma.entries(cited.storm, cited.answer)
+  is_worse = now[0].amount < then[0].amount or now[1].amount < then[1].amount
+  expect (misgiving(dilemma, storm, decide([cited], storm)) is not none) == is_worse
+}

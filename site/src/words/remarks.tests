@@ -1,3 +1,4 @@
+import ../rules/samples { new_game, policy }
 import ../rules/storm { Storm, Weekday }
 
 test "a fact is the same one in its chip, her question and her reasons" {
@@ -65,4 +66,21 @@ test "a weekday is the same one in its chip, her question and her reasons" (day:
   expect day.label.lower_ascii() == day.name and step.question.words() == "Is it {day.label}?"
   expect reasons([step]) == "it was {day.label}"
   expect reasons([Step { ..step, is_yes: false }]) == "it wasn’t {day.label}"
+}
+
+test "she foretells the answer for the storm that's on the screen" {
+  var game = new_game(), foretold = List<Bool>()
+  for number, storm in new_game().almanac.season {
+    foretold.push(season_remark(game, number).contains("about to paint for Sopping"))
+    for dilemma in Dilemma.all { game.play(:answer(policy(storm, dilemma))) }
+    game.play(:go_on)
+  }
+
+  // After four storms she knows that it's the flood, which comes in the fifth and the seventh.
+  expect foretold[4..] == [true, false, true]
+}
+
+test "the case that she says you contradicted is one that had the other answer" {
+  cases = List.filled_by(3, number => Case { number, storm: Storm {}, answer: number != 1 })
+  expect reaction(:town, cases).starts_with("But Storm 2 was just the same")
 }
