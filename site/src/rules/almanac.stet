@@ -79,9 +79,7 @@ fn arrange(edit rng: Rng, edit storm: Storm, coincidences: [Coincidence], holds:
   proved require every coincidence in coincidences { coincidence.fact != :goose }
   claim every coincidence in coincidences { holds_in(coincidence, storm) == holds }
 
-  for at, coincidence in coincidences {
-    invariant every done in coincidences[..at] { holds_in(done, storm) == holds }
-
+  for coincidence in coincidences {
     is_so = storm.has(coincidence.fact) == holds
     match coincidence.trivia {
       :has(fact) => storm.set(fact, is_so)

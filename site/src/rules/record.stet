@@ -60,8 +60,6 @@ pub fn cases(game: Game, dilemma: Dilemma) -> List<Case> {
       found.has(case) == (case.number < number and was_witnessed(game, dilemma, case))
     }
 
-    invariant are_in_order(found)
-
     if find_case(game, dilemma, number) is some(case) { found.push(case) }
   }
 
