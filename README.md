@@ -22,31 +22,62 @@ Chromium. The game is saved in the browser.
 
 ## The rules that it keeps
 
+### Proved
+
 These are proved of the code in site/src/rules, for every game, whenever that code returns.
 
 - **She learns only from what she witnessed.** A dilemma's tree is grown from exactly the answers
-  that are on record for it, from the season and the lessons. Only your own answers and lessons add
-  to that record, and it can't change while you're away. (record.stet, game.stet)
-- **Her rules reproduce every case,** unless the very same storm has since had the other answer.
-  (learning.stet, record.stet)
-- **Each decision in a letter follows her tree** for that dilemma, and each answer on the way down
-  it is true of that day's storm. (record.stet, tree.stet)
+  that are on record for it, from the season and the lessons, each counted once. The storms and
+  lessons that are picked out for "What she saw" are just those. (record.stet)
+- **The record is what you did.** Only your own answers and lessons add to it, a past storm's answers
+  stand, and it can't change while you're away. Taking back a lesson removes that one, and no move
+  reorders the lessons. (game.stet)
+- **Her rules reproduce every case,** unless the very same storm has since had the other answer, and
+  then they give its latest answer. A case that they agree with is listed on its leaf, and a tree
+  has fewer questions than cases. (learning.stet, record.stet)
+- **Each decision in a letter follows her tree** for that dilemma, as does her pick in a lesson. The
+  steps behind a letter's reasons are the whole way from the top of that tree to her answer, and
+  each is true of that day's storm and of the case that she cites. (record.stet, tree.stet)
 - **Each decision cites a real earlier case,** in which you gave the same answer to the same
-  dilemma, and which goes the same way down the tree. (deputy.stet, record.stet)
-- No dilemma of the season can be skipped, there are at most three lessons, and every answer gains
-  something and costs something else. (game.stet, dilemma.stet)
+  dilemma. It's the closest on her leaf, and the latest in a tie. (deputy.stet, record.stet)
+- **Working out a letter's decision ends, and doesn't panic.** That leaves out running out of stack,
+  and an overflow that would take millions of cases, where a dilemma has ten at most. (record.stet)
+- **The homecoming adds up.** A decision is marked at most once, and only after its letter has come.
+  Those that you let stand are her 15 less your marks, so they number from 0 to 15. An account is
+  reported in the red just if its balance is below 0. (game.stet, review.stet)
+- No dilemma, storm or letter can be skipped, and there are at most three lessons. Every answer gains
+  something and costs something else, and the goose, a kite and the weekday change neither. A
+  coincidence that's dealt holds in all seven storms. (game.stet, dilemma.stet, almanac.stet)
 
-No proof covers what's on the screen, so **it's only tested** that a button records the answer that
-it names, that the notebook draws those trees, and that the letters and pictures tell of those
-decisions. whole_game.tests plays six games, follows the drawn trees as a reader would, and checks
-each letter against its own diary of what it pressed. The ledger, the homecoming's figures, the
-weather, her choice of questions and of which case to cite, saving, and the fit on a phone are only
-tested too.
+The compiler also checks that no handler saves a game except through `replace_shown`. (app.stet)
+
+### Only tested
+
+- **All that's on the screen.** The proofs stop at values, so they don't say that a button makes the
+  move that it names, or that words and pictures tell the truth about those values. whole_game.tests
+  plays six games and keeps a diary of what it pressed. It follows the drawn trees as a reader would,
+  and checks them, "What she saw", and each letter's reasons, citations and drawing. The tests in
+  words/ check how each fact and weekday is worded.
+- **Helpers that the claims share with the code:** how a storm answers a question, how close two
+  storms are, when a lesson can be given or an answer taken back, and the ledger's balances, which
+  are compared with plain bookkeeping.
+- **Several tabs.** `replace_shown` drops a move or a new season if another tab has played on. The
+  browser has no lock, so if two tabs save within a few milliseconds, one move may still be lost.
+- Her choice of questions, the homecoming's other figures, the rest of the weather, saving and
+  loading, and the fit on a phone.
+
+### Checked at run time
+
+A saved game is checked as it's loaded. If it has the wrong number of storms or answers, a fourth or
+early lesson, or a repeated or early mark, the page starts from its title. Its weather and its
+coincidences are otherwise believed as written. It's also checked on each call that a letter isn't
+asked for during the season, nor the homecoming before you're home.
 
 ## What was decided where the brief is silent
 
 - Each dilemma has its own tree. Two cases are identical if their weekday and all eight facts match.
   If they got different answers she goes by the latest, and the notebook says which was overruled.
+  An overruled case doesn't count when she says that you "always" do something.
 - She asks whichever question sorts your answers most cleanly, so a tree is small but not always the
   smallest. In a tie she prefers trivia: the goose, a kite or the weekday.
 - Each season is dealt with two coincidences, in which the goose and one weekday each go with a fact
@@ -56,6 +87,8 @@ tested too.
 - Lessons cost nothing, and the same one can't be given twice in a row. Marks on her letters teach
   her nothing. An account in the red changes only the ending.
 - A move within 0.3 seconds of the last is ignored, so that a double click settles one dilemma.
+- A tab that has missed another's moves ignores its next move, and catches up. An open case closes if
+  another tab takes it back.
 - The page is paper-colored in dark mode too.
 
 ## The code
