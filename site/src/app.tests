@@ -118,6 +118,15 @@ test "a title page that has fallen behind doesn't erase the season that another 
   expect tab.is_visible("Stage a lesson")
 }
 
+test "a question that was left open doesn't erase the season that another tab has begun since" {
+  first = open_game(after_season())
+  second = open_tab("/")
+  play(first, ["Start over"])
+  play(second, ["Start over", "Start a new season", "Favor Gilding", "Skimp"])
+  play(first, ["Start a new season"])
+  expect second.texts(css(".dilemma h3")) == ["Work through supper?"]
+}
+
 test "a case that another tab takes back is no longer shown" {
   first = open_game(new_game())
   second = open_tab("/")
