@@ -1,7 +1,7 @@
 import test_tabs { BrowserTab, css, open_tab, wait }
 import ./helpers { as_saved, drawn_tree, ledger, open_game, painted, play, remark }
 import ./rules/almanac { Almanac }
-import ./rules/game { Lesson }
+import ./rules/game { Lesson, Move, Objection }
 import ./rules/samples { after_season, gone_on, new_game }
 import ./rules/storm { Fact, Storm }
 
@@ -125,6 +125,28 @@ test "a question that was left open doesn't erase the season that another tab ha
   play(second, ["Start over", "Start a new season", "Favor Gilding", "Skimp"])
   play(first, ["Start a new season"])
   expect second.texts(css(".dilemma h3")) == ["Work through supper?"]
+}
+
+test "a new season replaces just the game that was on show when it was asked for" {
+  set_time_limit(2m)
+  shown = each(new_game(), after_season(), gone_on(after_season(), 3), gone_on(after_season(), 6))
+  var theirs = copy shown
+  theirs.play(
+    each(
+      Move.answer(true),
+      Move.go_on,
+      Move.teach(Lesson { storm: Storm {}, dilemma: :town, answer: true }),
+      Move.object(Objection { letter: 0, dilemma: :town }, true),
+      Move.rewind,
+    )
+  )
+
+  tab = open_game(shown)
+  play(tab, ["Start over"])
+  tab.store(:local, "foreman", as_saved(theirs), is_heard: each(true, false))
+  play(tab, ["Start a new season"])
+  is_kept = tab.stored(:local, "foreman") == as_saved(theirs)
+  expect is_kept == (theirs != shown)
 }
 
 test "a case that another tab takes back is no longer shown" {
