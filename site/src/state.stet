@@ -14,10 +14,10 @@ pub const pause_between_moves = 300ms
 live saved = storage.slot("foreman", Saved {})
 pub live game = @saved.value.game
 
-pub action start() {
+pub action start(shown: Game?) {
   skip if running
 
-  replace_shown(Game(deal(Random.below(1 << 40))))
+  replace_shown(shown, Game(deal(Random.below(1 << 40))))
   Window.scroll_to("top")
   await sleep(pause_between_moves)
 }
@@ -34,12 +34,12 @@ pub action play(move: Move) {
 pub fn play_at_once(move: Move) {
   var next = copy @game else return
   next.play(move)
-  replace_shown(next)
+  replace_shown(@game, next)
 }
 
-// If another tab has played on meanwhile, this change was meant for a game that has gone. So it's
-// dropped, and this tab catches up.
-pub fn replace_shown(next: Game) {
-  shown = @game
+// `shown` is the game that was on show when the change was asked for. If another tab has played on
+// since then, the change was meant for a game that has gone. So it's dropped, and this tab catches
+// up.
+pub fn replace_shown(shown: Game?, next: Game) {
   @saved.change(it => if it.game == shown { it.game = copy next })
 }

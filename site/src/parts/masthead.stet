@@ -38,6 +38,7 @@ pub view Masthead(game: Game) {
 }
 
 fn start_over() {
+  shown = state.game
   detail = "This season will be lost, and Iris will forget all that she has seen."
   if await dialog.confirm(
     "Start over?",
@@ -45,6 +46,6 @@ fn start_over() {
     accept: "Start a new season",
     is_destructive: true,
   ) {
-    state.start()
+    state.start(shown)
   }
 }

@@ -30,6 +30,6 @@ pub view Welcome() {
         "Stage a few last lessons, and leave her in charge. She has promised to write."
       </li>
     </ol>
-    <button class="primary" on.click={state.start()}>"Start the season"</button>
+    <button class="primary" on.click={state.start(none)}>"Start the season"</button>
   </main>
 }
