@@ -52,6 +52,13 @@ test "a foreman who never takes the money comes home to an empty purse" {
   expect tab.is_visible("Storm 1 of 7") and ledger(tab) == ["5", "5", "5"]
 }
 
+test "one stray press doesn't erase a finished game" {
+  tab = open_game(gone_on(after_season(), 5))
+  play(tab, ["Take the train home", "Play another season"])
+  tab.reload()
+  expect tab.is_visible("Home again")
+}
+
 // Nothing is going on in any storm but the first. The foreman always favors Gilding, never skimps,
 // and works late in just the first few, so Iris always stops for soup.
 fn home_after(first: Storm, late_nights: Int) -> Game {
