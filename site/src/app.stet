@@ -13,6 +13,15 @@ import ./state
 // No handler saves a game without the check that another tab hasn't played on.
 claim never uses Storage.set except [state.replace_shown]
 
+// Nobody loses their season without being asked. Any other save keeps its weather, and takes back
+// one answer at most.
+claim before state.replace_shown(shown, next) {
+  if shown is some(game)
+      and (next.almanac != game.almanac or next.answers.size < game.answers.size - 1) {
+    dialog.confirm returned true
+  }
+}
+
 view Page() {
   <div id="top" class="page light">
     if state.game is some(game) { <Playing game={game}/> } else { <Welcome/> }
