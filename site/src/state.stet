@@ -1,6 +1,7 @@
 // The game in progress, which the browser keeps between visits.
 import json { Json }
 import storage
+import widgets/dialog
 import ./rules/almanac { deal }
 import ./rules/game { Game, Move }
 
@@ -20,6 +21,19 @@ pub action start(shown: Game?) {
   replace_shown(shown, Game(deal(Random.below(1 << 40))))
   Window.scroll_to("top")
   await sleep(pause_between_moves)
+}
+
+pub fn start_over() {
+  shown = @game
+  detail = "This season will be lost, and Iris will forget all that she has seen."
+  if await dialog.confirm(
+    "Start over?",
+    detail: detail,
+    accept: "Start a new season",
+    is_destructive: true,
+  ) {
+    start(shown)
+  }
 }
 
 pub action play(move: Move) {

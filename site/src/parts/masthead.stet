@@ -1,5 +1,4 @@
 // The bar above every screen of a game: its title, how far it has got, and the ledger.
-import widgets/dialog
 import ../rules/dilemma { Account }
 import ../rules/game { Game, Stage }
 import ../rules/record { balance }
@@ -33,19 +32,6 @@ pub view Masthead(game: Game) {
         </div>
       }
     </dl>
-    <button class="ghost small" on.click={await start_over()}>"Start over"</button>
+    <button class="ghost small" on.click={await state.start_over()}>"Start over"</button>
   </header>
-}
-
-fn start_over() {
-  shown = state.game
-  detail = "This season will be lost, and Iris will forget all that she has seen."
-  if await dialog.confirm(
-    "Start over?",
-    detail: detail,
-    accept: "Start a new season",
-    is_destructive: true,
-  ) {
-    state.start(shown)
-  }
 }

@@ -28,7 +28,7 @@ pub view Home(game: Game) {
   </div>
   <div class="again">
     <button on.click={state.play(:rewind)}>"Go back and try other lessons"</button>
-    <button class="primary" on.click={state.start(copy game)}>"Play another season"</button>
+    <button class="primary" on.click={await state.start_over()}>"Play another season"</button>
   </div>
   <Correspondence game={game} newest={vacation_length - 1}/>
 }

@@ -48,7 +48,7 @@ test "a foreman who never takes the money comes home to an empty purse" {
 
   tab = open_game(gone_on(game, 6))
   expect tab.has_text(css(".affairs"), "The purse is empty")
-  play(tab, ["Play another season"])
+  play(tab, ["Play another season", "Start a new season"])
   expect tab.is_visible("Storm 1 of 7") and ledger(tab) == ["5", "5", "5"]
 }
 
