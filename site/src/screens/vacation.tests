@@ -1,6 +1,7 @@
 import test_tabs { BrowserTab, css }
 import ../helpers { ledger, open_game, painted, play }
-import ../rules/samples { after_season, gone_on }
+import ../rules/game { Lesson }
+import ../rules/samples { after_season, gone_on, new_game }
 
 with test_tabs
 
@@ -59,4 +60,21 @@ test "an earlier letter can be read again, and keeps its marks" {
   tab.click("Letter 2")
   expect tab.is_checked(css(".report-violet input"))
     and not tab.is_checked(css(".report-town input"))
+}
+
+test "she doesn't write that you always do what you once didn't" {
+  var game = new_game()
+  for storm in 0..7 {
+    for answer in [storm != 0, true, true] { game.play(:answer(answer)) }
+    game.play(:go_on)
+  }
+
+  game.play(:teach(Lesson { storm: game.almanac.season[0], dilemma: :town, answer: true }))
+  tab = open_game(gone_on(game, 1))
+  expect tab.texts(css(".overruled s")) == ["Storm 1"]
+  expect tab.has_text(css(".report-violet"), "As you always do, I told the crew to skimp")
+  expect tab.has_text(
+    css(".report-town"),
+    "Since you always do in the end, I knew to favor Gilding",
+  )
 }
