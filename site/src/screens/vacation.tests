@@ -1,6 +1,7 @@
 import test_tabs { BrowserTab, css }
 import ../helpers { ledger, open_game, painted, play }
-import ../rules/game { Lesson }
+import ../rules/dilemma { Dilemma }
+import ../rules/game { Lesson, StormNumber }
 import ../rules/samples { after_season, gone_on, new_game }
 
 with test_tabs
@@ -77,4 +78,35 @@ test "she doesn't write that you always do what you once didn't" {
     css(".report-town"),
     "Since you always do in the end, I knew to favor Gilding",
   )
+}
+
+test "she writes that you always do something just if she never saw you do otherwise" (
+  answers: [Bool; 3],
+  slips: List<(StormNumber, Dilemma, Bool)>,
+) {
+  set_time_limit(5m)
+
+  // The foreman has one answer for each dilemma, but slips now and then, and may put a slip right.
+  var game = new_game()
+  for number in 0..7 {
+    for dilemma in Dilemma.all {
+      has_slipped = slips.any(it => it.0 == number and it.1 == dilemma)
+      game.play(:answer(answers[Int(dilemma)] != has_slipped))
+    }
+
+    game.play(:go_on)
+  }
+
+  for (number, dilemma, is_put_right) in slips {
+    if not is_put_right { continue }
+    storm = game.almanac.season[number]
+    game.play(:teach(Lesson { storm, dilemma, answer: answers[Int(dilemma)] }))
+  }
+
+  tab = open_game(gone_on(game, 1))
+  tab.click("What she saw")
+  for dilemma in Dilemma.all {
+    seen = Set.of(tab.texts(css("tbody td")).filter(it => it == dilemma.yes or it == dilemma.no))
+    expect tab.has_text(css(".report-{dilemma.name}"), "you always do, ") == (seen.size == 1)
+  }
 }
