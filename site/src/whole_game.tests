@@ -145,11 +145,11 @@ fn check_logbook(tab: BrowserTab, diary: [DiaryEntry]) {
 
 // She gives a true reason for each question on her way. Once she has named the day, she leaves out
 // the days that it wasn't.
-fn check_reasons(report: Str, way: Way, facts: [Text]) {
+fn check_reasons(report: Str, way: Way, facts: [Text], has_wavered: Bool) {
   because =
     between(report, [". Since ", ". As ", ". Seeing that "], ", I ") else panic("no reasons")
   if way.questions.is_empty() {
-    expect because == "you always do"
+    expect because == if has_wavered { "you always do in the end" } else { "you always do" }
     return
   }
 
@@ -196,7 +196,8 @@ fn check_letter(tab: BrowserTab, diary: [DiaryEntry]) {
     check_citation(tab, cited)
 
     report = tab.texts(css(".report p"))[dilemma]
-    check_reasons(report, way, facts)
+    has_wavered = diary.any(it => it.dilemma == dilemma and it.is_yes != is_yes)
+    check_reasons(report, way, facts, has_wavered)
     if between(report, ["that this time "], ", ") is some(complaint) {
       expect is_true(complaint, facts) and not is_true(complaint, cited.facts)
     }

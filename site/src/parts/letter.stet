@@ -64,7 +64,7 @@ view Report(game: Game, letter: LetterNumber, dilemma: Dilemma) {
 
   <div class="report report-{dilemma.name}">
     <p>
-      {reasoning(dilemma, decision)}
+      {reasoning(dilemma, decision, record.cases(game, dilemma))}
       <b>{deed(dilemma, decision.answer)}</b>
       ", as you did in "
       <Citation class="link" dilemma={dilemma} case={decision.precedent}>

@@ -48,9 +48,17 @@ pub const crises: List<Crisis> = [
 
 expect crises.size == vacation_length
 
-// The start of a sentence, which goes on to say what she did.
-pub fn reasoning(dilemma: Dilemma, decision: Decision) -> Text {
-  because = reasons(decision.path)
+// The start of a sentence, which goes on to say what she did. `cases` are all that she has seen of
+// this dilemma, even those that were overruled.
+pub fn reasoning(dilemma: Dilemma, decision: Decision, cases: [Case]) -> Text {
+  because: Text = if not decision.path.is_empty() {
+    reasons(decision.path)
+  } else if cases.all(case => case.answer == decision.answer) {
+    "you always do"
+  } else {
+    "you always do in the end"
+  }
+
   match dilemma {
     :town => "Both towns wanted it. Since {because}, I knew to "
     :violet => "Then the paint. As {because}, I told the crew to "

@@ -78,7 +78,7 @@ pub fn reasons(path: [Step]) -> Text {
   names_day = path.any(step => step.is_yes and step.question is :falls_on(_))
   told = path.filter(step => step.is_yes or not names_day or step.question is :has(_))
   var phrases = told.map(step => reason(step))
-  last = phrases.pop() else return "you always do"
+  last = phrases.pop() else panic("she has asked no question")
   if phrases.is_empty() { last } else { "{phrases.join(", ")} and {last}" }
 }
 
@@ -116,5 +116,4 @@ test "she gives her reasons as a person would" {
   expect reasons([not_monday, no_kite, goose])
     == "it wasn’t Monday, there was no kite and the goose was here"
   expect reasons([not_monday, no_kite, friday]) == "there was no kite and it was Friday"
-  expect reasons([]) == "you always do"
 }

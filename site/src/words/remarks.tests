@@ -84,3 +84,14 @@ test "the case that she says you contradicted is one that had the other answer" 
   cases = List.filled_by(3, number => Case { number, storm: Storm {}, answer: number != 1 })
   expect reaction(:town, cases).starts_with("But Storm 2 was just the same")
 }
+
+test "she has a remark on any case, and says \"always\" only of the first" (
+  dilemma: Dilemma,
+  first: (Storm, Bool),
+  later: List<(Storm, Bool)>,
+) {
+  seen = [first] + later
+  cases =
+    List.filled_by(seen.size, at => Case { number: at, storm: seen[at].0, answer: seen[at].1 })
+  expect reaction(dilemma, cases).contains("always") == later.is_empty()
+}
