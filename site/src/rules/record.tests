@@ -32,6 +32,22 @@ test "a lesson mends the rule that it's about, and no other" {
   expect Account.all.map(it => balance(game, it)) == [12, 12, 18]
 }
 
+test "a slip that a lesson has overruled no longer shapes her rule" {
+  // This foreman favors Gilding when the rent is due, and by mistake in the last storm too.
+  var game = new_game()
+  almanac = new_game().almanac
+  for number, storm in almanac.season {
+    for answer in [storm.rent_due or number == 6, true, true] { game.play(:answer(answer)) }
+    game.play(:go_on)
+  }
+
+  game.play(:teach(Lesson { storm: almanac.season[6], dilemma: :town, answer: false }))
+  expect questions(game, :town) == ["Is the rent due?"]
+  for letter, storm in almanac.vacation {
+    expect decision(game, letter, :town).answer == storm.rent_due
+  }
+}
+
 test "the ledger counts only the letters that have come" {
   expect Account.all.map(it => balance(new_game(), it)) == [5, 5, 5]
   expect Account.all.map(it => balance(gone_on(after_season(), 1), it)) == [17, 12, 16]
