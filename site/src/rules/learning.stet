@@ -69,6 +69,13 @@ pub fn learn(cases: [Case]) -> Tree {
   join(question, yes, no)
 }
 
+// A case that's struck out has no say: she'd have grown the same tree without it.
+pub proof fn overruled_cases_change_nothing(cases: [Case], standing: [Case]) {
+  require not cases.is_empty() and not standing.is_empty()
+  require standing == cases.filter(case => learn(cases).verdict(case.storm).answer == case.answer)
+  claim learn(standing) == learn(cases)
+}
+
 // Overruled cases can leave both sides with the same answer, and then there's nothing to ask.
 fn join(question: Question, yes: Tree, no: Tree) -> Tree {
   claim every storm: Storm {
