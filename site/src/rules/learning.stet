@@ -60,13 +60,8 @@ pub fn learn(cases: [Case]) -> Tree {
 
   claim question_count(result) < cases.size
   claim terminates
-  decreases cases.size
 
-  if cases.all(case => case.answer == cases[0].answer) { return :leaf(last_word(cases)) }
-  question = best_question(cases) else return :leaf(last_word(cases))
-  yes = learn(cases.filter(case => case.storm.answers(question)))
-  no = learn(cases.filter(case => not case.storm.answers(question)))
-  join(question, yes, no)
+  grow(still_standing(cases))
 }
 
 // A case that's struck out has no say: she'd have grown the same tree without it.
@@ -74,28 +69,56 @@ pub proof fn overruled_cases_change_nothing(cases: [Case], standing: [Case]) {
   require not cases.is_empty() and not standing.is_empty()
   require standing == cases.filter(case => learn(cases).verdict(case.storm).answer == case.answer)
   claim learn(standing) == learn(cases)
-}
 
-// Overruled cases can leave both sides with the same answer, and then there's nothing to ask.
-fn join(question: Question, yes: Tree, no: Tree) -> Tree {
-  claim every storm: Storm {
-    side = if storm.answers(question) { yes } else { no }
-    result.verdict(storm).answer == side.verdict(storm).answer
+  prove every case in cases {
+    learn(cases).verdict(case.storm).answer == last_word(cases, case.storm)
   }
 
-  if yes is :leaf(a) and no is :leaf(b) and a.answer == b.answer {
-    return :leaf(Verdict { answer: a.answer, cases: a.cases + b.cases })
-  }
-
-  :fork(question, yes, no)
+  filter_same(
+    cases,
+    case => learn(cases).verdict(case.storm).answer == case.answer,
+    case => case.answer == last_word(cases, case.storm),
+  )
+  prove standing == still_standing(cases)
+  filter_all(standing, case => case.answer == last_word(standing, case.storm))
+  prove still_standing(standing) == standing
 }
 
-// Where the cases disagree and no question can part them, she goes by the latest.
-fn last_word(cases: [Case]) -> Verdict {
-  proved require not cases.is_empty()
+// Where a storm has had both answers, she goes by the latest.
+fn still_standing(cases: [Case]) -> List<Case> {
+  cases.filter(case => case.answer == last_word(cases, case.storm))
+}
 
-  latest = cases.max_by(case => case.number) else panic("there's at least one case")
-  Verdict { answer: latest.answer, cases: cases.filter(case => case.answer == latest.answer) }
+fn last_word(cases: [Case], storm: Storm) -> Bool? {
+  cases.filter(case => case.storm == storm).max_by(case => case.number)?.answer
+}
+
+// No storm has had both answers.
+spec fn agree(cases: [Case]) -> Bool {
+  every a in cases {
+    every b in cases { a.storm != b.storm or a.answer == b.answer }
+  }
+}
+
+fn grow(cases: [Case]) -> Tree {
+  proved require not cases.is_empty() and agree(cases)
+  claim every case in cases {
+    verdict = result.verdict(case.storm)
+    verdict.answer == case.answer and verdict.cases.has(case)
+  }
+
+  claim every storm: Storm { is_grounded(result, storm, cases) }
+  claim question_count(result) < cases.size
+  claim terminates
+  decreases cases.size
+
+  answer = cases[0].answer
+  if cases.all(case => case.answer == answer) { return :leaf(Verdict { answer, cases }) }
+  question = best_question(cases) else panic("storms that got different answers differ")
+  yes = cases.filter(case => case.storm.answers(question))
+  no = cases.filter(case => not case.storm.answers(question))
+  prove yes.size + no.size == cases.size
+  :fork(question, grow(yes), grow(no))
 }
 
 // She picks the question that sorts the answers most cleanly. When several do equally well, she
