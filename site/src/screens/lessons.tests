@@ -86,3 +86,13 @@ test "what she saw has each lesson, until it's taken back" {
   play(tab, ["Take back lesson 1"])
   expect tab.texts(css("tbody tr"))[7..] == ["Lesson 1 Thursday Kite Paint for Sopping – –"]
 }
+
+test "what she saw sorts its days as the week goes, and its cases as they happened" {
+  tab = open_game(after_season())
+  teach(tab, "Skimp")
+  play(tab, ["What she saw", "Day"])
+  expect tab.texts(css("tbody td:nth-child(2)"))
+    == ["Monday", "Monday", "Tuesday", "Tuesday", "Tuesday", "Friday", "Saturday", "Sunday"]
+  tab.click("Case")
+  expect tab.texts(css("tbody tr > :first-child"))[6..] == ["Storm 7", "Lesson 1"]
+}
