@@ -4,24 +4,34 @@ import extra/data_table { column }
 import ../rules/dilemma { Dilemma }
 import ../rules/game { Game }
 import ../rules/record { case_numbers, find_case }
+import ../rules/storm { Weekday }
 import ../words/story { case_name }
 
-pub data Line { name: Text, day: Text, facts: Text, town: Text, violet: Text, supper: Text }
+// The table sorts by these values, so the case and the day are put in words only as they're drawn.
+pub data Line { number: Int, day: Weekday, facts: Text, town: Text, violet: Text, supper: Text }
 
 pub Line is fields.Fields
 
 pub view Logbook(game: Game) {
   live columns = [
-    column("name", "Case"),
+    column("number", "Case"),
     column("day", "Day"),
     column("facts", "What was going on", sortable: false),
     column("town", "Town"),
     column("violet", "Violet"),
     column("supper", "Supper"),
   ]
-  live table = data_table.table(lines(game), line => line.name, @columns)
+  live table = data_table.table(lines(game), line => case_name(line.number), @columns)
 
-  <data_table.Table table={@table} label="What she saw" empty="She hasn’t seen anything yet."/>
+  <data_table.Table table={@table} label="What she saw" empty="She hasn’t seen anything yet.">
+    view cell(line, field) {
+      match field {
+        "number" => "{case_name(line.number)}"
+        "day" => "{line.day.label}"
+        else => "{@table.cell_text(line, field)}"
+      }
+    }
+  </data_table.Table>
 }
 
 fn lines(game: Game) -> List<Line> {
@@ -31,8 +41,8 @@ fn lines(game: Game) -> List<Line> {
       else panic("every number has a case")
     facts = case.storm.facts().map(fact => fact.label)
     found.push(Line {
-      name: case_name(number),
-      day: case.storm.day.label,
+      number,
+      day: case.storm.day,
       facts: if facts.is_empty() { "Nothing much" } else { facts.join(", ") },
       town: order_given(game, :town, number),
       violet: order_given(game, :violet, number),
