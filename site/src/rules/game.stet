@@ -162,6 +162,9 @@ pub fn Game.play(edit self, move: Move) {
 
 // How many of the deputy's letters have come.
 pub fn Stage.letter_count(self) -> Int {
+  // One comes with each screen after the lessons, until all have come.
+  claim result == min(max(progress(self) - season_length, 0), vacation_length)
+
   match self {
     :season(_) | :lessons => 0
     :vacation(newest) => newest + 1

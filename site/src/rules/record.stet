@@ -134,6 +134,12 @@ pub fn decision(game: Game, letter: LetterNumber, dilemma: Dilemma) -> Decision 
   claim rules(game, dilemma) is some(tree) and leads_to(tree, result.path, result.answer)
   claim every step in result.path { step.fits(storm) and step.fits(result.precedent.storm) }
 
+  // No case on her leaf is closer than the one that she cites, and none that's as close is later.
+  claim rules(game, dilemma) is some(tree) and every other in tree.verdict(storm).cases {
+    gap = other.storm.distance(storm) - result.precedent.storm.distance(storm)
+    gap > 0 or (gap == 0 and other.number <= result.precedent.number)
+  }
+
   // She always has a decision to report. `muddle` could overflow only with millions of cases.
   claim terminates
   claim never panics except ["deep recursion", learning.muddle]

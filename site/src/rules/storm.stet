@@ -96,6 +96,9 @@ pub fn all_questions() -> List<Question> {
 
 // In how many details two storms differ, counting the weekday as one.
 pub fn Storm.distance(self, other: Storm) -> Int {
+  // So where she has seen the very same storm, that's the one that she cites.
+  claim result >= 0 and (result == 0) == (self == other)
+
   days = if @day == other.day { 0 } else { 1 }
   days + Fact.all.count(fact => @has(fact) != other.has(fact))
 }
