@@ -21,6 +21,17 @@ test "a game starts, and outlasts a reload" {
   expect tab.screen() == before and tab.texts(css(".dilemma h3")) == ["Skimp on violet?"]
 }
 
+test "play goes on while the browser's storage is full, and is saved once there's room" {
+  tab = open_game(new_game())
+  tab.set_storage_full(true)
+  play(tab, ["Favor Gilding", "Skimp"])
+  expect tab.has_text(css("[role=alert]"), "couldn't be saved")
+  tab.set_storage_full(false)
+  play(tab, ["Keep working"])
+  tab.reload()
+  expect painted(tab, ".spread") == [true, true, true]
+}
+
 test "each answer shows in the picture, the story and the ledger" {
   tab = open_game(new_game())
   expect tab.texts(css(".spread .facts li")) == ["Monday", "Rent due", "Violet low"]
