@@ -55,6 +55,7 @@ test "a foreman who never takes the money comes home to an empty purse" {
 test "one stray press doesn't erase a finished game" {
   tab = open_game(gone_on(after_season(), 5))
   play(tab, ["Take the train home", "Play another season"])
+  expect tab.has_text(css("dialog"), "This season will be lost")
   tab.reload()
   expect tab.is_visible("Home again")
 }
