@@ -20,6 +20,23 @@ Chromium. The game is saved in the browser.
     stet test           # runs the tests, a few of which need Chromium
     stet release        # writes the site to site/dist
 
+## Open questions for the owner
+
+1. **Should going back keep your marks, or ask first?** "Go back and try other lessons" clears every
+   mark with no question, even if her decisions come out the same. It could keep those on the
+   decisions that don't change.
+2. **Should a repeated lesson count twice?** The same lesson can't be given twice in a row, but it
+   can with another between them, which can then be taken back. She counts both when she picks her
+   questions, which often changes her tree. The game could refuse any lesson that already stands.
+3. **Is her tree small enough?** She picks one question at a time. With answers given at random,
+   about one tree in six has more questions than it needs. She could search for the smallest.
+4. **Should a hand-edited save's weather be checked?** It's believed, so the homecoming can then
+   tell of a coincidence that wasn't so. Such a save could be refused, as other broken ones are.
+5. **Should a player be told of a save that can't be read?** They just get the title page. The text
+   is kept under "foreman.unread" once a new season starts, but nothing reads it.
+6. **May two tabs lose a move?** If both save within a few milliseconds, one move may be lost, since
+   the browser has no lock on its storage. The game could be kept to one tab at a time.
+
 ## The rules that it keeps
 
 ### Proved
@@ -33,8 +50,9 @@ These are proved of the code in site/src/rules, for every game, whenever that co
   stand, and it can't change while you're away. Taking back a lesson removes that one, and no move
   reorders the lessons. (game.stet)
 - **Her rules reproduce every case,** unless the very same storm has since had the other answer, and
-  then they give its latest answer. A case that they agree with is listed on its leaf, and a tree
-  has fewer questions than cases. (learning.stet, record.stet)
+  then they give its latest answer. She'd have grown the same tree without the overruled cases. A
+  case that her rules agree with is listed on its leaf, and a tree has fewer questions than cases.
+  (learning.stet, record.stet)
 - **Each decision in a letter follows her tree** for that dilemma, as does her pick in a lesson. The
   steps behind a letter's reasons are the whole way from the top of that tree to her answer, and
   each is true of that day's storm and of the case that she cites. (record.stet, tree.stet)
@@ -49,7 +67,9 @@ These are proved of the code in site/src/rules, for every game, whenever that co
   something and costs something else, and the goose, a kite and the weekday change neither. A
   coincidence that's dealt holds in all seven storms. (game.stet, dilemma.stet, almanac.stet)
 
-The compiler also checks that no handler saves a game except through `replace_shown`. (app.stet)
+The compiler also checks that no handler saves a game except through `replace_shown`. It's proved
+that none asks it to change a game's weather, or to drop more than one answer, until you've said yes
+to a question. What that question says is only tested. (app.stet)
 
 ### Only tested
 
@@ -58,11 +78,11 @@ The compiler also checks that no handler saves a game except through `replace_sh
   plays six games and keeps a diary of what it pressed. It follows the drawn trees as a reader would,
   and checks them, "What she saw", and each letter's reasons, citations and drawing. The tests in
   words/ check how each fact and weekday is worded.
-- **Helpers that the claims share with the code:** how a storm answers a question, how close two
-  storms are, when a lesson can be given or an answer taken back, and the ledger's balances, which
-  are compared with plain bookkeeping.
-- **Several tabs.** `replace_shown` drops a move or a new season if another tab has played on. The
-  browser has no lock, so if two tabs save within a few milliseconds, one move may still be lost.
+- **Helpers that the claims share with the code:** how a storm answers a question, how far apart two
+  different storms are, when a lesson can be given or an answer taken back, and the ledger's
+  balances, which are compared with plain bookkeeping.
+- **Several tabs.** `replace_shown` drops a move or a new season if another tab has played on since
+  it was asked for.
 - Her choice of questions, the homecoming's other figures, the rest of the weather, saving and
   loading, and the fit on a phone.
 
@@ -77,7 +97,7 @@ asked for during the season, nor the homecoming before you're home.
 
 - Each dilemma has its own tree. Two cases are identical if their weekday and all eight facts match.
   If they got different answers she goes by the latest, and the notebook says which was overruled.
-  An overruled case doesn't count when she says that you "always" do something.
+  If only an overruled case went the other way, she writes that "you always do in the end".
 - She asks whichever question sorts your answers most cleanly, so a tree is small but not always the
   smallest. In a tie she prefers trivia: the goose, a kite or the weekday.
 - Each season is dealt with two coincidences, in which the goose and one weekday each go with a fact
@@ -85,10 +105,13 @@ asked for during the season, nor the homecoming before you're home.
 - Of the cases on a leaf, she cites the one that's most like her storm, and the latest in a tie.
 - You can take back an answer until the next storm, and a lesson until you leave. She forgets it.
 - Lessons cost nothing, and the same one can't be given twice in a row. Marks on her letters teach
-  her nothing. An account in the red changes only the ending.
-- A move within 0.3 seconds of the last is ignored, so that a double click settles one dilemma.
-- A tab that has missed another's moves ignores its next move, and catches up. An open case closes if
-  another tab takes it back.
+  her nothing, and going back clears them. An account in the red changes only the ending.
+- "Start over" and "Play another season" both ask before they erase the game.
+- A move within 0.3 seconds of the last is ignored, so that a double click settles one dilemma. That
+  leaves out marks.
+- A tab that has missed another's moves ignores its next move, and catches up. A yes to "Start over?"
+  is ignored if another tab has played since it was asked. An open case closes if another tab takes
+  it back.
 - The page is paper-colored in dark mode too.
 
 ## The code

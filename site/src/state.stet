@@ -15,6 +15,7 @@ pub const pause_between_moves = 300ms
 live saved = storage.slot("foreman", Saved {})
 pub live game = @saved.value.game
 
+// Deals a new season in place of `shown`, which is none on the title page.
 pub action start(shown: Game?) {
   skip if running
 

@@ -72,7 +72,7 @@ pub fn Game.can_take_back(self) -> Bool {
   @stage is :season(storm) and @answers.size > storm * answers_per_storm
 }
 
-// Giving the same lesson twice in a row would only waste one.
+// Pressing the same answer again doesn't spend another lesson.
 pub fn Game.can_teach(self, lesson: Lesson) -> Bool {
   @stage == :lessons and @lessons.size < max_lessons and @lessons.last() != lesson
 }
