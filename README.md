@@ -20,22 +20,14 @@ Chromium. The game is saved in the browser.
     stet test           # runs the tests, a few of which need Chromium
     stet release        # writes the site to site/dist
 
-## Open questions for the owner
+## Limits
 
-1. **Should going back keep your marks, or ask first?** "Go back and try other lessons" clears every
-   mark with no question, even if her decisions come out the same. It could keep those on the
-   decisions that don't change.
-2. **Should a repeated lesson count twice?** The same lesson can't be given twice in a row, but it
-   can with another between them, which can then be taken back. She counts both when she picks her
-   questions, which often changes her tree. The game could refuse any lesson that already stands.
-3. **Is her tree small enough?** She picks one question at a time. With answers given at random,
-   about one tree in six has more questions than it needs. She could search for the smallest.
-4. **Should a hand-edited save's weather be checked?** It's believed, so the homecoming can then
-   tell of a coincidence that wasn't so. Such a save could be refused, as other broken ones are.
-5. **Should a player be told of a save that can't be read?** They just get the title page. The text
-   is kept under "foreman.unread" once a new season starts, but nothing reads it.
-6. **May two tabs lose a move?** If both save within a few milliseconds, one move may be lost, since
-   the browser has no lock on its storage. The game could be kept to one tab at a time.
+- She picks one question at a time, even where a smaller tree exists. With answers given at random,
+  about one tree in six has more questions than it needs.
+- A hand-edited save's weather is believed, so the homecoming can then tell of a coincidence that
+  wasn't so.
+- Two tabs that save within a few milliseconds may lose a move, since the browser has no lock on its
+  storage.
 
 ## The rules that it keeps
 
@@ -104,8 +96,13 @@ asked for during the season, nor the homecoming before you're home.
   that matters. They're reversed from her second letter on.
 - Of the cases on a leaf, she cites the one that's most like her storm, and the latest in a tie.
 - You can take back an answer until the next storm, and a lesson until you leave. She forgets it.
-- Lessons cost nothing, and the same one can't be given twice in a row. Marks on her letters teach
-  her nothing, and going back clears them. An account in the red changes only the ending.
+- Lessons cost nothing. One that's on your list can't be given again until you take it back, even if
+  it has been overruled. A lesson may repeat one of the season's storms. An older save that has the
+  same lesson twice keeps both, and she counts both.
+- Marks on her letters teach her nothing, and going back clears them.
+- An account in the red changes only the ending.
+- If a save can't be read, the title page says so. Its text is kept under "foreman.unread" once a new
+  season starts.
 - "Start over" and "Play another season" both ask before they erase the game.
 - A move within 0.3 seconds of the last is ignored, so that a double click settles one dilemma. That
   leaves out marks.
