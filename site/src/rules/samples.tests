@@ -1,5 +1,5 @@
 // A game with weather that's written by hand, so that tests can work out what should happen.
-import ./almanac { Almanac, Coincidence }
+import ./almanac { Almanac, Coincidence, deal }
 import ./dilemma { Dilemma }
 import ./game { Game }
 import ./storm { Storm }
@@ -51,5 +51,18 @@ pub fn after_season() -> Game {
 
 pub fn gone_on(take game: Game, times: Int) -> Game {
   for _ in 0..times { game.play(:go_on) }
+  game
+}
+
+// A dealt season, after which she asks "Is it Sunday?" for the town, where the foreman went by the
+// rent, and "Is the goose here?" for supper, where it was the wedding.
+pub fn after_dealt_season() -> Game {
+  almanac = deal(6)
+  var game = Game(almanac)
+  for storm in almanac.season {
+    for answer in [storm.rent_due, storm.low_violet, storm.wedding] { game.play(:answer(answer)) }
+    game.play(:go_on)
+  }
+
   game
 }

@@ -1,0 +1,60 @@
+// Follows the marks on her letters from one try to the next, on the page.
+import test_tabs { BrowserTab, css }
+import ./app
+import ./helpers { open_game, play }
+import ./rules/dilemma { Dilemma }
+import ./rules/samples { after_dealt_season }
+
+with test_tabs
+
+const go_back = "Go back and try other lessons"
+const first_marks: List<Text> = ["", "town supper", "town supper", "town supper", "town supper"]
+
+// Leaves for the seaside, opens the next letter or takes the train home.
+fn go_on(tab: BrowserTab) { play(tab, [css("main .primary")]) }
+
+fn checkbox(dilemma: Dilemma) -> Text { css(".report-{dilemma.name} input") }
+
+// The marks on the letter that's open, as in "town supper".
+fn marks(tab: BrowserTab) -> Text {
+  Dilemma.all.filter(it => tab.is_checked(checkbox(it))).map(it => it.name).join(" ")
+}
+
+// Goes from the lessons to the homecoming, and returns the marks that each letter arrived with.
+fn take_vacation(tab: BrowserTab) -> List<Text> {
+  var arrived = List<Text>()
+  for _ in 0..5 {
+    go_on(tab)
+    arrived.push(marks(tab))
+  }
+
+  go_on(tab)
+  arrived
+}
+
+fn let_stand(tab: BrowserTab) -> Text { tab.texts(css(".findings dd"))[0] }
+
+// The foreman gives no lesson, and marks the town and supper in letters 2 to 5.
+fn after_first_try() -> BrowserTab {
+  tab = open_game(after_dealt_season())
+  go_on(tab)
+  for _ in 2..=5 {
+    go_on(tab)
+    tab.click(checkbox(:town))
+    tab.click(checkbox(:supper))
+  }
+
+  go_on(tab)
+  expect let_stand(tab) == "7"
+  tab
+}
+
+test "the same decisions arrive marked again after going back, and after a reload" {
+  set_time_limit(2m)
+  tab = after_first_try()
+  play(tab, [go_back])
+  expect tab.is_visible("Stage a lesson") and tab.count(css("dialog")) == 0
+  tab.reload()
+  expect take_vacation(tab) == first_marks and let_stand(tab) == "7"
+  expect tab.is_visible("She did just what she thinks you taught her")
+}
