@@ -1,4 +1,5 @@
 // Follows the marks on her letters from one try to the next, on the page.
+import random { Rng }
 import test_tabs { BrowserTab, css }
 import ./app
 import ./helpers { open_game, play }
@@ -57,4 +58,48 @@ test "the same decisions arrive marked again after going back, and after a reloa
   tab.reload()
   expect take_vacation(tab) == first_marks and let_stand(tab) == "7"
   expect tab.is_visible("She did just what she thinks you taught her")
+}
+
+// Takes back the last try's lesson, if it had one, and may contradict her in a new storm.
+fn change_lessons(tab: BrowserTab, edit rng: Rng) {
+  if tab.count(css(".lesson")) > 0 { return play(tab, ["Take back lesson 1"]) }
+  tab.click(rng.sample(["Rent due", "Wedding"], 1)[0])
+  group = ".answers[aria-label='{rng.sample([Dilemma.town, :supper], 1)[0].question}']"
+  play(tab, [css("{group} button:not(:has(small))")])
+}
+
+test "a decision arrives marked just if it's the one that was last objected to, on any try" {
+  set_time_limit(5m)
+  var rng = random.new(each(0..3))
+  tab = open_game(after_dealt_season())
+
+  // What she had done when each box was last ticked, in her letter's words.
+  var diary = Map<(Int, Dilemma), Text>()
+  for _ in 0..3 {
+    var standing = 0
+    for letter in 0..5 {
+      go_on(tab)
+      for dilemma in Dilemma.all {
+        deed = tab.texts(css(".report-{dilemma.name} b"))[0]
+        is_marked = diary.get((letter, dilemma)) == deed
+        expect tab.is_checked(checkbox(dilemma)) == is_marked
+        if rng.chance(0.4) {
+          tab.click(checkbox(dilemma))
+          if is_marked {
+            _ = diary.swap_remove((letter, dilemma))
+          } else {
+            diary[(letter, dilemma)] = deed
+          }
+        }
+
+        if diary.get((letter, dilemma)) != deed { standing += 1 }
+      }
+    }
+
+    go_on(tab)
+    expect let_stand(tab) == "{standing}"
+    play(tab, [go_back])
+    change_lessons(tab, edit rng)
+    tab.reload()
+  }
 }

@@ -138,6 +138,12 @@ pub fn Game.play(edit self, move: Move) {
     }
   }
 
+  // No mark is lost, except by ticking or unticking that very decision.
+  claim every mark in old @objections {
+    @objections.has(mark)
+      or (move is :object(other, _) and other.letter == mark.letter and other.dilemma == mark.dilemma)
+  }
+
   // She can't be taught from the seaside.
   claim if old @stage is :vacation(_) | :home {
     @answers == old @answers and @lessons == old @lessons
