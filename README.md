@@ -99,7 +99,11 @@ asked for during the season, nor the homecoming before you're home.
 - Lessons cost nothing. One that's on your list can't be given again until you take it back, even if
   it has been overruled. A lesson may repeat one of the season's storms. An older save that has the
   same lesson twice keeps both, and she counts both.
-- Marks on her letters teach her nothing, and going back clears them.
+- A mark belongs to the answer that you objected to, in that letter and dilemma, and teaches her
+  nothing. Going back keeps it. It shows whenever that letter comes with that answer, whatever her
+  reasons, and otherwise it waits. Unticking it removes it, and marking her other answer replaces it.
+  The homecoming counts just the marks that show. An older save's marks belong to the answers that
+  its letters give.
 - An account in the red changes only the ending.
 - If a save can't be read, the title page says so. Its text is kept under "foreman.unread" once a new
   season starts.

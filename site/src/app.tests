@@ -147,7 +147,7 @@ test "a new season replaces just the game that was on show when it was asked for
       Move.answer(true),
       Move.go_on,
       Move.teach(Lesson { storm: Storm {}, dilemma: :town, answer: true }),
-      Move.object(Objection { letter: 0, dilemma: :town }, true),
+      Move.object(Objection { letter: 0, dilemma: :town, answer: true }, true),
       Move.rewind,
     )
   )
@@ -191,7 +191,7 @@ test "a saved game with the same mark 20 times isn't believed" {
   tab = open_game(gone_on(after_season(), 6))
   saved = tab.stored(:local, "foreman") else panic("it was just saved")
   times = each(1, 20)
-  marks = List.filled(times, `{"letter":0,"dilemma":"town"}`).join(",")
+  marks = List.filled(times, `{"letter":0,"dilemma":"town","answer":true}`).join(",")
   tab.store(:local, "foreman", saved.replace(`"objections":[]`, `"objections":` + "[{marks}]"))
   tab.reload()
   if times == 1 {

@@ -2,14 +2,16 @@ import json
 import test_tabs { BrowserTab, css, open_blank_tab, wait }
 import ./rules/dilemma { Dilemma }
 import ./rules/game { Game }
-import ./state { pause_between_moves }
+import ./state { Saved, pause_between_moves }
 
-pub fn as_saved(game: Game) -> Text { "\{\"game\":{json.encode(game)}}" }
+pub fn as_saved(game: Game) -> Text { json.encode(Saved { game }) }
 
 // Opens the page with this game saved in the browser.
-pub fn open_game(game: Game) -> BrowserTab {
+pub fn open_game(game: Game) -> BrowserTab { open_save(as_saved(game)) }
+
+pub fn open_save(text: Str) -> BrowserTab {
   tab = open_blank_tab()
-  tab.store(:local, "foreman", as_saved(game))
+  tab.store(:local, "foreman", text)
   tab.visit("/")
   tab
 }

@@ -5,9 +5,9 @@ import widgets/dialog
 import ./rules/almanac { deal }
 import ./rules/game { Game, Move }
 
-data Saved { game: Game? = none }
+pub data Saved { game: Game? = none }
 
-Saved is Json
+pub Saved is Json { is_saved = true }
 
 // Most moves put a new button under the pointer, which a double click mustn't press.
 pub const pause_between_moves = 300ms

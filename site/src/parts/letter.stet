@@ -60,7 +60,7 @@ view Letter(game: Game, letter: LetterNumber, children: view()) {
 view Report(game: Game, letter: LetterNumber, dilemma: Dilemma) {
   storm = game.almanac.vacation[letter]
   decision = record.decision(game, letter, dilemma)
-  objection = Objection { letter, dilemma }
+  objection = Objection { letter, dilemma, answer: decision.answer }
 
   <div class="report report-{dilemma.name}">
     <p>
@@ -78,7 +78,7 @@ view Report(game: Game, letter: LetterNumber, dilemma: Dilemma) {
     <label>
       <input
         type="checkbox"
-        checked={game.objections.has(objection)}
+        checked={record.is_shown(game, objection)}
         on.change={state.play_at_once(:object(objection, checked))}
       />
       "Not what I meant"

@@ -2,6 +2,7 @@
 import json { Json }
 import ./almanac { Almanac, season_length, vacation_length }
 import ./dilemma { Dilemma }
+import ./record
 import ./storm { Storm }
 
 pub const max_lessons = 3
@@ -14,8 +15,12 @@ pub type Stage = season(storm: StormNumber) | lessons | vacation(newest: LetterN
 // A pretend storm, in which the foreman settles one dilemma while the deputy watches.
 pub data Lesson { storm: Storm, dilemma: Dilemma, answer: Bool }
 
-// One of the deputy's decisions, which the foreman has marked "Not what I meant".
-pub data Objection { letter: LetterNumber, dilemma: Dilemma }
+// An answer of the deputy's, which the foreman has marked "Not what I meant".
+pub data Objection { letter: LetterNumber, dilemma: Dilemma, answer: Bool }
+
+fn Objection.shares_place_with(self, other: Objection) -> Bool {
+  @letter == other.letter and @dilemma == other.dilemma
+}
 
 pub type Move =
   | answer(Bool)
@@ -33,6 +38,7 @@ pub type Game {
   // The season's answers, storm by storm, and in the order of the dilemmas within each.
   pub readonly answers: List<Bool> = [],
   pub readonly lessons: List<Lesson> = [],
+  // The marks from every try. `record.is_shown` says which are on this try's letters.
   pub readonly objections: List<Objection> = [],
 }
   // No dilemma is skipped, and lessons wait for the season's end.
@@ -42,14 +48,68 @@ pub type Game {
     else => @answers.size == season_length * answers_per_storm
   }
   claim @lessons.size <= max_lessons
-  // A decision is marked at most once, and only after its letter has come.
+  // Each dilemma in a letter has one mark at most, and a new season has none.
+  // allow(slow-guard): there are only 15 places for a mark, so a long list fails by its 16th.
+  claim every later in 0..@objections.size {
+    every earlier in 0..later {
+      not @objections[earlier].shares_place_with(@objections[later])
+    }
+  }
+  claim if @stage is :season(_) { @objections.is_empty() }
+
+pub Game is Json {
+  version = 2
+
+  // An older save's marks belong to the answers that its letters give.
+  fn upgrade(take old: GameV1) -> Game {
+    claim result.almanac == old.almanac and result.stage == old.stage
+    claim result.answers == old.answers and result.lessons == old.lessons
+    claim result.objections.size == old.objections.size
+    claim every at in 0..old.objections.size {
+      mark = result.objections[at]
+      mark.letter == old.objections[at].letter and mark.dilemma == old.objections[at].dilemma
+    }
+
+    unmarked = Game {
+      almanac: old.almanac,
+      stage: old.stage,
+      answers: old.answers,
+      lessons: old.lessons,
+    }
+
+    objections = old.objections.map(it => Objection {
+      letter: it.letter,
+      dilemma: it.dilemma,
+      answer: record.decision(unmarked, it.letter, it.dilemma).answer,
+    })
+
+    Game { ..unmarked, objections }
+  }
+}
+
+// A game as it was saved before a mark had an answer.
+data ObjectionV1 { letter: LetterNumber, dilemma: Dilemma }
+
+type GameV1 {
+  almanac: Almanac,
+  stage: Stage = :season(0),
+  answers: List<Bool> = [],
+  lessons: List<Lesson> = [],
+  objections: List<ObjectionV1> = [],
+}
+  claim match @stage {
+    :season(storm) =>
+      0 <= @answers.size - storm * answers_per_storm <= answers_per_storm and @lessons.is_empty()
+    else => @answers.size == season_length * answers_per_storm
+  }
+  claim @lessons.size <= max_lessons
   // allow(slow-guard): there are only 15 different marks, so a long list fails by its 16th.
   claim every later in 0..@objections.size {
     every earlier in 0..later { @objections[earlier] != @objections[later] }
   }
   claim every objection in @objections { objection.letter < @stage.letter_count() }
 
-pub Game is Json
+pub GameV1 is Json
 
 pub fn Game.new(almanac: Almanac) -> Game { Game { almanac } }
 
@@ -128,20 +188,23 @@ pub fn Game.play(edit self, move: Move) {
     else => @stage == old @stage
   }
 
-  // A mark stays until it's unmarked, or the foreman goes back to the lessons.
+  // Only a letter that has come can be marked or unmarked, and a mark replaces one on her other
+  // answer.
   claim every mark: Objection {
     @objections.has(mark) == match move {
-      :object(objection, is_marked) if objection == mark =>
-        is_marked and mark.letter < @stage.letter_count()
-      :rewind if old @stage == :home => false
+      :object(objection, is_marked) if objection == mark and mark.letter < @stage.letter_count() =>
+        is_marked
+      :object(objection, true)
+        if objection.shares_place_with(mark) and mark.letter < @stage.letter_count() => false
       else => (old @objections).has(mark)
     }
   }
 
-  // No mark is lost, except by ticking or unticking that very decision.
+  // No mark is lost unless it's unticked, or her other answer is marked.
   claim every mark in old @objections {
     @objections.has(mark)
-      or (move is :object(other, _) and other.letter == mark.letter and other.dilemma == mark.dilemma)
+      or move == :object(mark, false)
+      or move == :object(Objection { ..mark, answer: not mark.answer }, true)
   }
 
   // She can't be taught from the seaside.
@@ -156,13 +219,14 @@ pub fn Game.play(edit self, move: Move) {
     :teach(lesson) => if @can_teach(lesson) { @lessons.push(lesson) }
     :cancel_lesson(at) => if @stage == :lessons and at < @lessons.size { _ = @lessons.remove(at) }
     :object(objection, is_marked) => if objection.letter < @stage.letter_count() {
-      @objections.retain(other => other != objection)
-      if is_marked { @objections.push(objection) }
+      if is_marked {
+        @objections.retain(other => not other.shares_place_with(objection))
+        @objections.push(objection)
+      } else {
+        @objections.retain(other => other != objection)
+      }
     }
-    :rewind => if @stage == :home {
-      @stage = :lessons
-      @objections.clear()
-    }
+    :rewind => if @stage == :home { @stage = :lessons }
   }
 }
 

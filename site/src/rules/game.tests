@@ -33,17 +33,18 @@ test "there's time for three lessons, and canceling one frees its place" {
   expect game.can_teach(Lesson { ..lesson, answer: false })
 }
 
-test "a letter can't be objected to before it comes, and a rewind clears the objections" {
+test "a letter can't be objected to before it comes, and a rewind keeps the objections" {
   var game = gone_on(after_season(), 2)
   for letter in [1, 1, 2] {
-    game.play(:object(Objection { letter, dilemma: :town }, true))
+    game.play(:object(Objection { letter, dilemma: :town, answer: false }, true))
   }
 
-  expect game.objections == [Objection { letter: 1, dilemma: :town }]
+  marks = [Objection { letter: 1, dilemma: :town, answer: false }]
+  expect game.objections == marks
   game = gone_on(game, 4)
   expect game.stage == :home
   game.play(:rewind)
-  expect game == after_season()
+  expect game == Game { ..after_season(), objections: marks }
 }
 
 test "a game reads back as it was saved" (moves: List<Move>, is_late: Bool) {
@@ -59,21 +60,22 @@ fn is_believed(game: Game, list: Str, items: Str) -> Bool {
   json.try_decode<Game>(saved.replace("\"{list}\":[]", "\"{list}\":{items}")) is not none
 }
 
-fn marks_on(letters: [LetterNumber]) -> Text {
-  marks = letters.map(letter => "\{\"letter\":{letter},\"dilemma\":\"town\"}")
-  "[{marks.join(",")}]"
+fn town_marks(marks: [(LetterNumber, Bool)]) -> Text {
+  written = marks.map(it => "\{\"letter\":{it.0},\"dilemma\":\"town\",\"answer\":{it.1}}")
+  "[{written.join(",")}]"
 }
 
 fn lessons_of(count: Size) -> Text {
   "[{List.filled(count, `{"storm":{},"dilemma":"town","answer":true}`).join(",")}]"
 }
 
-test "a saved game can't repeat a mark, or have one on a letter that hasn't come" {
+test "a saved game can have a mark that's waiting, but not two in one place, nor one in the season" {
   two_letters = gone_on(after_season(), 2)
-  expect is_believed(two_letters, "objections", marks_on([1, 0]))
-  expect not is_believed(two_letters, "objections", marks_on([1, 0, 1]))
-  expect not is_believed(two_letters, "objections", marks_on([2]))
-  expect not is_believed(after_season(), "objections", marks_on([0]))
+  expect is_believed(two_letters, "objections", town_marks([(1, true), (0, true), (2, false)]))
+  expect is_believed(after_season(), "objections", town_marks([(0, true)]))
+  expect not is_believed(two_letters, "objections", town_marks([(1, true), (0, true), (1, true)]))
+  expect not is_believed(two_letters, "objections", town_marks([(1, true), (1, false)]))
+  expect not is_believed(new_game(), "objections", town_marks([(0, true)]))
 }
 
 test "a saved game can't have a fourth lesson, an early one, or an answer ahead of its storm" {

@@ -140,7 +140,7 @@ fn divides(question: Question, cases: [Case]) -> Bool {
     and cases.any(case => not case.storm.answers(question))
 }
 
-fn muddle_after(question: Question, cases: [Case]) -> Int {
+fn muddle_after(question: Question, cases: [Case]) -> i128 {
   proved require divides(question, cases)
 
   yes = cases.filter(case => case.storm.answers(question))
@@ -151,10 +151,11 @@ fn muddle_after(question: Question, cases: [Case]) -> Int {
 // Every count up to ten divides this, so for a game's cases the sums are exact, and a tie is a tie.
 const muddle_scale = 2520
 
-// How mixed the answers are: their Gini impurity, weighted by how many there are.
-pub fn muddle(cases: [Case]) -> Int {
+// How mixed the answers are: their Gini impurity, weighted by how many there are. An i128 has room
+// for any list of cases, so reading an older save, which grows her trees, can't overflow.
+pub fn muddle(cases: [Case]) -> i128 {
   proved require not cases.is_empty()
 
-  yeses = cases.count(case => case.answer)
+  yeses = i128(cases.count(case => case.answer))
   muddle_scale * yeses * (cases.size - yeses) / cases.size
 }

@@ -2,7 +2,7 @@
 import ./almanac { season_length }
 import ./deputy { Decision, decide }
 import ./dilemma { Account, Dilemma, Entry, total }
-import ./game { Game, LetterNumber }
+import ./game { Game, LetterNumber, Objection }
 import ./learning { go_the_same_way, is_overruled, learn }
 import ./storm { Storm }
 import ./tree { Case, Tree, leads_to }
@@ -140,11 +140,31 @@ pub fn decision(game: Game, letter: LetterNumber, dilemma: Dilemma) -> Decision 
     gap > 0 or (gap == 0 and other.number <= result.precedent.number)
   }
 
-  // She always has a decision to report. `muddle` could overflow only with millions of cases.
+  // She always has a decision to report.
   claim terminates
-  claim never panics except ["deep recursion", learning.muddle]
+  claim never panics except ["deep recursion"]
 
   decide(cases(game, dilemma), game.almanac.vacation[letter])
+}
+
+// Whether this mark is on one of this try's letters. A mark on her other answer waits for that
+// answer to come back.
+pub fn is_shown(game: Game, mark: Objection) -> Bool {
+  // It never shows on an answer that wasn't objected to, nor before its letter has come.
+  claim if result {
+    game.objections.has(mark)
+      and (game.stage == :home or game.stage is :vacation(newest) and mark.letter <= newest)
+  }
+
+  // All that matters is the answer that her tree gives, and not her reasons or her citation.
+  claim if game.objections.has(mark) and mark.letter < game.stage.letter_count() {
+    rules(game, mark.dilemma) is some(tree)
+      and result == (tree.verdict(game.almanac.vacation[mark.letter]).answer == mark.answer)
+  }
+
+  game.objections.has(mark)
+    and mark.letter < game.stage.letter_count()
+    and decision(game, mark.letter, mark.dilemma).answer == mark.answer
 }
 
 // Lessons are only pretend, so they cost nothing.

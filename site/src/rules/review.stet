@@ -21,7 +21,7 @@ pub fn Review.of(game: Game) -> Review {
   }
 
   claim result.decisions == vacation_length * Dilemma.all.size
-  claim result.upheld + game.objections.size == result.decisions
+  claim result.upheld + game.objections.count(it => record.is_shown(game, it)) == result.decisions
 
   // No figure is one that couldn't be so, whatever game was loaded.
   claim 0 <= result.upheld <= result.decisions and 0 <= result.resting_on_trivia <= result.decisions
@@ -42,7 +42,7 @@ pub fn Review.of(game: Game) -> Review {
   entries = record.deputy_entries(game)
   Review {
     decisions: decisions.size,
-    upheld: decisions.size - game.objections.size,
+    upheld: decisions.size - game.objections.count(it => record.is_shown(game, it)),
     resting_on_trivia: decisions.count(it => it.rests_on_trivia()),
     changes: Account.all.map(account => Entry { account, amount: total(entries, account) }),
     in_the_red: Account.all.filter(account => record.balance(game, account) < 0),
