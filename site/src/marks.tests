@@ -2,7 +2,7 @@
 import random { Rng }
 import test_tabs { BrowserTab, css }
 import ./app
-import ./helpers { open_game, play }
+import ./helpers { drawn_tree, open_game, open_save, play }
 import ./rules/dilemma { Dilemma }
 import ./rules/samples { after_dealt_season }
 
@@ -58,6 +58,82 @@ test "the same decisions arrive marked again after going back, and after a reloa
   tab.reload()
   expect take_vacation(tab) == first_marks and let_stand(tab) == "7"
   expect tab.is_visible("She did just what she thinks you taught her")
+}
+
+// Monday, with only the rent due, which turns her town answers in letters 2 to 5.
+fn retry_with_rent_lesson(tab: BrowserTab) {
+  play(tab, [go_back, "Rent due", css(".answers span", text: "Favor Gilding")])
+  expect drawn_tree(tab, :town).starts_with("(Is the rent due? ")
+}
+
+fn retry_without_it(tab: BrowserTab) { play(tab, [go_back, "Take back lesson 1"]) }
+
+fn check_that_marks_wait(tab: BrowserTab) {
+  retry_with_rent_lesson(tab)
+  expect take_vacation(tab) == ["", "supper", "supper", "supper", "supper"]
+  expect let_stand(tab) == "11"
+  tab.reload()
+  retry_without_it(tab)
+  expect take_vacation(tab) == first_marks and let_stand(tab) == "7"
+}
+
+test "a mark waits while she gives the other answer, and shows when the old one comes back" {
+  set_time_limit(2m)
+  check_that_marks_wait(after_first_try())
+}
+
+test "a mark stays on an answer for which her reasons have changed" {
+  set_time_limit(2m)
+  tab = after_first_try()
+  tab.click("Letter 1")
+  tab.click(checkbox(:town))
+  expect tab.has_text(css(".report-town"), "it wasn’t Sunday")
+  expect tab.texts(css(".report-town b")) == ["paint for Sopping"]
+
+  retry_with_rent_lesson(tab)
+  expect take_vacation(tab) == ["town", "supper", "supper", "supper", "supper"]
+  expect let_stand(tab) == "10"
+  tab.click("Letter 1")
+  expect tab.has_text(css(".report-town"), "the rent wasn’t due")
+  expect tab.texts(css(".report-town b")) == ["paint for Sopping"]
+}
+
+test "unticking a mark removes it for good, and marking her other answer replaces one that waits" {
+  set_time_limit(2m)
+  tab = after_first_try()
+  retry_with_rent_lesson(tab)
+  for _ in 1..=2 { go_on(tab) }
+  tab.click(checkbox(:supper))
+  tab.click(checkbox(:town))
+  expect marks(tab) == "town" and tab.texts(css(".report-town b")) == ["paint for Sopping"]
+  for _ in 0..4 { go_on(tab) }
+  expect let_stand(tab) == "11"
+
+  retry_without_it(tab)
+  expect take_vacation(tab) == ["", "", "town supper", "town supper", "town supper"]
+  expect let_stand(tab) == "9"
+}
+
+// The page wrote this after the first try, before a mark had an answer.
+const older_save: [u8] = embed "saves/eight_marks.json"
+
+test "an older save opens with its marks, which last until a new season" {
+  set_time_limit(2m)
+  tab = open_save(older_save.utf8_lossy())
+  expect let_stand(tab) == "7"
+  for letter, expected in first_marks {
+    tab.click("Letter {letter + 1}")
+    expect marks(tab) == expected
+  }
+
+  check_that_marks_wait(tab)
+  play(tab, ["Play another season", "Start a new season"])
+  for _ in 0..7 {
+    for _ in 0..3 { play(tab, [css(".choices .yes")]) }
+    go_on(tab)
+  }
+
+  expect take_vacation(tab) == ["", "", "", "", ""] and let_stand(tab) == "15"
 }
 
 // Takes back the last try's lesson, if it had one, and may contradict her in a new storm.
