@@ -132,9 +132,9 @@ pub fn Game.can_take_back(self) -> Bool {
   @stage is :season(storm) and @answers.size > storm * answers_per_storm
 }
 
-// Pressing the same answer again doesn't spend another lesson.
+// A lesson that's on the list can't be given again, even if it has been overruled.
 pub fn Game.can_teach(self, lesson: Lesson) -> Bool {
-  @stage == :lessons and @lessons.size < max_lessons and @lessons.last() != lesson
+  @stage == :lessons and @lessons.size < max_lessons and not @lessons.has(lesson)
 }
 
 // How many screens come before this one.
@@ -164,6 +164,17 @@ pub fn Game.play(edit self, move: Move) {
     :cancel_lesson(at) if old @stage == :lessons and at < old @lessons.size =>
       (old @lessons)[..at] + (old @lessons)[at + 1..]
     else => old @lessons
+  }
+
+  // No move puts a lesson on the list twice. This isn't a claim on Game, since an older save may
+  // have one twice already.
+  claim every lesson: Lesson {
+    @lessons.count(it => it == lesson) <= max(1, (old @lessons).count(it => it == lesson))
+  }
+
+  // While there's time, any lesson that's asked for ends up on the list.
+  claim if move is :teach(lesson) and old @stage == :lessons and old @lessons.size < max_lessons {
+    @lessons.has(lesson)
   }
 
   // An answer is filed under the storm and the dilemma that it was given for.

@@ -1,4 +1,5 @@
 import ./samples { after_season, gone_on, new_game }
+import ./storm { Weekday }
 
 const lesson = Lesson { storm: Storm { goose: true }, dilemma: :violet, answer: true }
 
@@ -26,11 +27,26 @@ test "only this storm's answers can be taken back" {
 
 test "there's time for three lessons, and canceling one frees its place" {
   var game = after_season()
-  for answer in [true, true, false, true, false] { game.play(:teach(Lesson { ..lesson, answer })) }
-  expect game.lessons.map(it => it.answer) == [true, false, true]
+  offered = Weekday.all.map(day => Lesson { ..lesson, storm: Storm { day } })
+  for it in offered { game.play(:teach(it)) }
+  expect game.lessons == offered[..3]
   game.play(:cancel_lesson(0))
+  expect game.lessons == offered[1..3] and game.can_teach(offered[3])
+}
+
+test "a lesson that's on the list can't be given again, until it's taken back" {
+  var game = after_season()
+  for answer in [true, true, false, true, false] { game.play(:teach(Lesson { ..lesson, answer })) }
+  expect game.lessons.map(it => it.answer) == [true, false]
+  game.play(:cancel_lesson(0))
+  game.play(:teach(lesson))
   expect game.lessons.map(it => it.answer) == [false, true]
-  expect game.can_teach(Lesson { ..lesson, answer: false })
+}
+
+test "a lesson may repeat one of the season's storms" {
+  game = after_season()
+  expect game.answer(0, :town) == true
+  expect game.can_teach(Lesson { storm: game.almanac.season[0], dilemma: :town, answer: true })
 }
 
 test "a letter can't be objected to before it comes, and a rewind keeps the objections" {

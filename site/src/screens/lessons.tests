@@ -1,6 +1,6 @@
 import test_tabs { BrowserTab, css }
-import ../helpers { drawn_tree, ledger, open_game, painted, play, remark }
-import ../rules/samples { after_season }
+import ../helpers { drawn_tree, ledger, open_game, open_save, painted, play, remark }
+import ../rules/samples { after_dealt_season, after_season }
 
 with test_tabs
 
@@ -66,10 +66,43 @@ test "the lesson that's taken back is the one whose button was pressed" {
 
 test "taking back a lesson restores the one that it overruled" {
   tab = open_game(after_season())
-  for order in ["Skimp", "Lay it on thick", "Skimp"] { teach(tab, order) }
-  expect her_picks(tab)[1] == "Skimp" and tab.texts(css(".overruled s")) == ["Lesson 2"]
-  play(tab, ["Take back lesson 3"])
-  expect her_picks(tab)[1] == "Lay it on thick" and tab.texts(css(".overruled s")) == ["Lesson 1"]
+  for order in ["Lay it on thick", "Skimp"] { teach(tab, order) }
+  expect her_picks(tab)[1] == "Skimp" and tab.texts(css(".overruled s")) == ["Lesson 1"]
+  play(tab, ["Take back lesson 2"])
+  expect her_picks(tab)[1] == "Lay it on thick" and tab.texts(css(".overruled s")) == []
+}
+
+fn disabled_orders(tab: BrowserTab) -> List<Text> {
+  tab.texts(css(".answers button:disabled span"))
+}
+
+test "a lesson on the list can't be pressed again, even if it's overruled, until it's taken back" {
+  tab = open_game(after_dealt_season())
+  tab.click("Rent due")
+  for order in ["Favor Gilding", "Paint for Sopping"] { teach(tab, order) }
+  expect disabled_orders(tab) == ["Favor Gilding", "Paint for Sopping"]
+  expect tab.is_visible("1 lesson left before your train")
+  tab.click("Kite")
+  expect disabled_orders(tab) == []
+  tab.click("Kite")
+
+  play(tab, ["Take back lesson 1"])
+  expect disabled_orders(tab) == ["Paint for Sopping"]
+  teach(tab, "Favor Gilding")
+  expect tab.texts(css(".lesson b")) == ["Lesson 1: Paint for Sopping", "Lesson 2: Favor Gilding"]
+}
+
+// The page wrote this when a lesson could still be given twice.
+const older_save: [u8] = embed "../saves/repeated_lesson.json"
+
+test "an older save that has a lesson twice keeps both, and can be played on" {
+  tab = open_save(older_save.utf8_lossy())
+  tree = "(Is the rent due? Favor Gilding:2,4,5,7,L1,L2 Paint for Sopping:1,3,6)"
+  expect tab.texts(css(".lesson b")) == ["Lesson 1: Favor Gilding", "Lesson 2: Favor Gilding"]
+  expect drawn_tree(tab, :town) == tree
+  play(tab, ["Go on vacation"])
+  tab.reload()
+  expect tab.is_visible("Letter 1") and drawn_tree(tab, :town) == tree
 }
 
 test "what she saw has each lesson, until it's taken back" {
