@@ -14,6 +14,7 @@ pub const pause_between_moves = 300ms
 
 live saved = storage.slot("foreman", Saved {})
 pub live game = @saved.value.game
+pub live is_unreadable = @saved.is_unreadable
 
 // Deals a new season in place of `shown`, which is none on the title page.
 pub action start(shown: Game?) {

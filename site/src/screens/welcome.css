@@ -17,6 +17,7 @@ ol {
   list-style: none;
 }
 
+.unreadable { color: var(--red-ink); font-weight: bold; text-wrap: balance }
 li { margin: 0; text-wrap: balance }
 button { justify-self: center; height: auto; padding: 0.7rem 2rem; font-size: 1.2rem }
 

@@ -30,6 +30,11 @@ pub view Welcome() {
         "Stage a few last lessons, and leave her in charge. She has promised to write."
       </li>
     </ol>
+    if state.is_unreadable {
+      <p class="unreadable" role="status">
+        "Your saved game couldn’t be read, so you’ll have to start a new season."
+      </p>
+    }
     <button class="primary" on.click={state.start(none)}>"Start the season"</button>
   </main>
 }
