@@ -13,8 +13,13 @@ figcaption { margin-top: 8px }
 .answers { display: grid; grid-template-columns: 1fr 1fr; gap: 0.35rem }
 .answers button { position: relative; height: 2.2rem; padding-inline: 0.25rem }
 
-/* Her pick is still worth reading when there are no lessons left to give. */
-.answers button:has(small) { opacity: 1 }
+/* Her pick is still worth reading when it can't be pressed, so it loses its tint and doesn't fade. */
+.answers button:disabled:has(small) {
+  border-style: dashed;
+  background: none;
+  color: var(--faint-ink);
+  opacity: 1;
+}
 
 small {
   position: absolute;
