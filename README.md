@@ -10,7 +10,8 @@ thinks that she understands you.
    them. This is your chance to show her that it was never about the goose.
 3. **The letters.** She writes of five crises, with a crayon drawing of each rainbow. Press a
    citation to see the case, and mark whatever wasn't what you meant.
-4. **Home.** Find out what misled her. You can go back and try other lessons on the same weather.
+4. **Home.** Find out what misled her. You can go back and try other lessons on the same weather,
+   and your marks are kept.
 
 The page is HTML and SVG, written in Stet, whose pages are experimental. It has been tried only in
 Chromium. The game is saved in the browser.
@@ -50,11 +51,20 @@ These are proved of the code in site/src/rules, for every game, whenever that co
   each is true of that day's storm and of the case that she cites. (record.stet, tree.stet)
 - **Each decision cites a real earlier case,** in which you gave the same answer to the same
   dilemma. It's the closest on her leaf, and the latest in a tie. (deputy.stet, record.stet)
-- **Working out a letter's decision ends, and doesn't panic.** That leaves out running out of stack,
-  and an overflow that would take millions of cases, where a dilemma has ten at most. (record.stet)
-- **The homecoming adds up.** A decision is marked at most once, and only after its letter has come.
-  Those that you let stand are her 15 less your marks, so they number from 0 to 15. An account is
-  reported in the red just if its balance is below 0. (game.stet, review.stet)
+- **Working out a letter's decision ends, and doesn't panic.** That leaves out running out of stack.
+  (record.stet)
+- **No move loses a mark,** except unticking it or marking her other answer. Only marking adds one,
+  and only on a letter that has come. Each dilemma in a letter has one at most, and a new season has
+  none. (game.stet)
+- **A mark shows just when its letter has come with the answer that you objected to.** That the
+  checkbox files it under the answer beside it is only tested. (record.stet)
+- **No move puts a lesson on your list twice.** While you have a lesson left, any other can be given.
+  (game.stet)
+- **An older save that's read keeps its weather, stage, answers and lessons,** and has a mark in each
+  place that it had one. Which answers those marks get is only tested. (game.stet)
+- **The homecoming adds up.** The decisions that you let stand are her 15 less the marks that show,
+  so they number from 0 to 15. An account is reported in the red just if its balance is below 0.
+  (review.stet)
 - No dilemma, storm or letter can be skipped, and there are at most three lessons. Every answer gains
   something and costs something else, and the goose, a kite and the weekday change neither. A
   coincidence that's dealt holds in all seven storms. (game.stet, dilemma.stet, almanac.stet)
@@ -68,22 +78,23 @@ to a question. What that question says is only tested. (app.stet)
 - **All that's on the screen.** The proofs stop at values, so they don't say that a button makes the
   move that it names, or that words and pictures tell the truth about those values. whole_game.tests
   plays six games and keeps a diary of what it pressed. It follows the drawn trees as a reader would,
-  and checks them, "What she saw", and each letter's reasons, citations and drawing. The tests in
-  words/ check how each fact and weekday is worded.
+  and checks them, "What she saw", and each letter's reasons, citations and drawing. marks.tests
+  follows the marks over several tries in the same way. The tests in words/ check how each fact and
+  weekday is worded.
 - **Helpers that the claims share with the code:** how a storm answers a question, how far apart two
-  different storms are, when a lesson can be given or an answer taken back, and the ledger's
-  balances, which are compared with plain bookkeeping.
+  different storms are, that a lesson is refused out of turn, when an answer can be taken back, and
+  the ledger's balances, which are compared with plain bookkeeping.
 - **Several tabs.** `replace_shown` drops a move or a new season if another tab has played on since
   it was asked for.
 - Her choice of questions, the homecoming's other figures, the rest of the weather, saving and
-  loading, and the fit on a phone.
+  loading, the notice of an unreadable save, and the fit on a phone.
 
 ### Checked at run time
 
 A saved game is checked as it's loaded. If it has the wrong number of storms or answers, a fourth or
-early lesson, or a repeated or early mark, the page starts from its title. Its weather and its
-coincidences are otherwise believed as written. It's also checked on each call that a letter isn't
-asked for during the season, nor the homecoming before you're home.
+early lesson, two marks in one place or a mark during the season, it counts as unreadable. So does an
+older save with a mark on a letter that hasn't come. It's also checked on each call that a letter
+isn't asked for during the season, nor the homecoming before you're home.
 
 ## What was decided where the brief is silent
 
@@ -106,7 +117,7 @@ asked for during the season, nor the homecoming before you're home.
   its letters give.
 - An account in the red changes only the ending.
 - If a save can't be read, the title page says so. Its text is kept under "foreman.unread" once a new
-  season starts.
+  season starts. A tab that already has the game open plays on, and saves it afresh.
 - "Start over" and "Play another season" both ask before they erase the game.
 - A move within 0.3 seconds of the last is ignored, so that a double click settles one dilemma. That
   leaves out marks.
@@ -124,6 +135,7 @@ asked for during the season, nor the homecoming before you're home.
 | art/ | The SVG valley, its people and the rainbow |
 | parts/, screens/ | The views, each with its style sheet |
 | state.stet | The saved game |
+| saves/ | Games that an older version saved, for the tests |
 
 It uses Stet's look, icons, dialog, tabs and data_table. It leaves out tree_view, which is an outline
 to fold and select from, since a rule should be seen whole with its yes and no branches side by
