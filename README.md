@@ -10,8 +10,8 @@ thinks that she understands you.
    them. This is your chance to show her that it was never about the goose.
 3. **The letters.** She writes of five crises, with a crayon drawing of each rainbow. Press a
    citation to see the case, and mark whatever wasn't what you meant.
-4. **Home.** Find out what misled her. You can go back and try other lessons on the same weather,
-   and your marks are kept.
+4. **Home.** See whether you've beaten Drabb & Sons, and find out what misled her. You can go back
+   and try other lessons on the same weather, and your marks and tries are kept.
 
 The page is HTML and SVG, written in Stet, whose pages are experimental. It has been tried only in
 Chromium. The game is saved in the browser.
@@ -20,6 +20,30 @@ Chromium. The game is saved in the browser.
     stet prove          # proves the claims
     stet test           # runs the tests, a few of which need Chromium
     stet release        # writes the site to site/dist
+
+## The contest
+
+- **The rival.** Drabb & Sons start with 5 in each account, and meet your twelve storms at the same
+  stakes. They always favor Gilding, lay it on thick and stop for soup, and Iris never sees them.
+  Their ledger keeps pace with yours, answer by answer and letter by letter. Every screen of a game
+  shows both ledgers, and each firm's score, which is its lowest account.
+- **The prize.** Your lead is your score less theirs. At home, 1 to 3 wins the Bronze Brush, 4 to 7
+  the Silver and 8 or more the Golden. Marks don't count, and not every season allows gold.
+- **Tries.** Coming home records a numbered try, unless an earlier one had the same lessons in the
+  same order. The best has the highest lead, then the fewest lessons, and then is the earliest. "Use
+  these lessons" replaces your list with a try's, unless that repeats a lesson. An older save that's
+  at home opens with that as Try 1, and any other with none.
+- **What the lessons did.** A letter says where she'd have given the other answer with no lessons at
+  all. The homecoming counts those decisions, and gives your lead without the lessons.
+- **Rehearsing.** Once there's a try, a button for each letter stages its storm, which spends no
+  lesson and teaches her nothing.
+
+These must always hold:
+
+- The same three answers in every storm, with no lessons, never win a prize on dealt weather.
+- Every listed try has just the lead and prize that you get by leaving with its lessons. None is
+  changed or lost until you agree to start over.
+- Until you've first come home, nothing on the screen gives away a storm whose letter hasn't come.
 
 ## Limits
 
