@@ -50,7 +50,7 @@ test "each answer shows in the picture, the story and the ledger" {
   play(tab, ["Next storm", "Favor Gilding", "Skimp", "Stop for soup"])
   expect painted(tab, ".spread") == [true, true, false]
   expect ledger(tab) == ["1", "3", "6"]
-  expect tab.texts(css(".ledger dt")) == ["Purse", "Good name", "Spirits"]
+  expect tab.texts(css(".ours .ledger dt")) == ["Purse", "Good name", "Spirits"]
   expect tab.texts(css(".outcomes li")) == [
     "Sopping watched from its rooftops. Nobody’s mother is speaking to us.",
     "The inspector counted six and a bit, and then he saw the full jar.",

@@ -24,7 +24,9 @@ pub fn play(tab: BrowserTab, labels: [Str]) {
   }
 }
 
-pub fn ledger(tab: BrowserTab) -> List<Text> { tab.texts(css(".ledger dd")) }
+pub fn ledger(tab: BrowserTab) -> List<Text> { tab.texts(css(".ours .ledger dd")) }
+
+pub fn drabbs(tab: BrowserTab) -> List<Text> { tab.texts(css(".drabbs .ledger dd")) }
 
 // Reads the three answers back from the shapes of the rainbow that's inside an element.
 pub fn painted(tab: BrowserTab, inside: Str) -> List<Bool> {

@@ -1,9 +1,7 @@
-// The bar above every screen of a game: its title, how far it has got, and the ledger.
-import ../rules/dilemma { Account }
+// The bar above every screen of a game: its title, how far it has got, and the scores.
 import ../rules/game { Game, Stage }
-import ../rules/record { balance }
 import ../state
-import ./chips { with_minus }
+import ./scoreboard { Scoreboard }
 
 const chapters: List<Text> = ["Season", "Lessons", "Letters", "Home"]
 
@@ -24,14 +22,7 @@ pub view Masthead(game: Game) {
         </li>
       }
     </ol>
-    <dl class="ledger">
-      for account in Account.all {
-        amount = balance(game, account)
-        <div>
-          <dt>{account.label}</dt><dd class.in-the-red={amount < 0}>{with_minus(amount)}</dd>
-        </div>
-      }
-    </dl>
     <button class="ghost small" on.click={await state.start_over()}>"Start over"</button>
+    <Scoreboard game={game}/>
   </header>
 }

@@ -1,6 +1,6 @@
 import ./almanac { deal }
 import ./game { Lesson, Objection }
-import ./samples { after_season, gone_on, new_game }
+import ./samples { after_season, gone_on, new_game, settle }
 
 fn questions(game: Game, dilemma: Dilemma) -> List<Text> {
   tree = rules(game, dilemma) else return []
@@ -51,19 +51,6 @@ test "a slip that a lesson has overruled no longer shapes her rule" {
 test "the ledger counts only the letters that have come" {
   expect Account.all.map(it => balance(new_game(), it)) == [5, 5, 5]
   expect Account.all.map(it => balance(gone_on(after_season(), 1), it)) == [17, 12, 16]
-}
-
-// Adds an answer to the purse, the good name and the spirits, without any of the game's own tables.
-fn settle(edit books: List<Int>, storm: Storm, dilemma: Dilemma, is_yes: Bool) {
-  if_yes = match dilemma {
-    :town => [if storm.rent_due { 4 } else { 2 }, 0, if storm.flood { -3 } else { -1 }]
-    :violet => [if storm.low_violet { 3 } else { 1 }, if storm.inspector { -4 } else { -2 }, 0]
-    :supper => [0, if storm.wedding { 3 } else { 2 }, if storm.tired_crew { -4 } else { -1 }]
-  }
-
-  for at, amount in if_yes {
-    books[at] += if is_yes { amount } else { -amount }
-  }
 }
 
 test "the ledger agrees with plain bookkeeping, whatever the lessons and marks" (

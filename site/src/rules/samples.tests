@@ -66,3 +66,38 @@ pub fn after_dealt_season() -> Game {
 
   game
 }
+
+// Plays out a season in which the foreman always has these three answers.
+pub fn after_habit(almanac: Almanac, habit: [Bool]) -> Game {
+  var game = Game(almanac)
+  for _ in 0..7 {
+    for answer in habit { game.play(:answer(answer)) }
+    game.play(:go_on)
+  }
+
+  game
+}
+
+// The same weather, with a foreman who beats Drabb & Sons by 4 unless a lesson changes that.
+pub fn after_close_season() -> Game {
+  var game = Game(deal(6))
+  for storm in 1..=7 {
+    for answer in [storm is not 1 | 6, storm == 3, storm is 3..=5] { game.play(:answer(answer)) }
+    game.play(:go_on)
+  }
+
+  game
+}
+
+// Adds an answer to the purse, the good name and the spirits, without any of the game's own tables.
+pub fn settle(edit books: List<Int>, storm: Storm, dilemma: Dilemma, is_yes: Bool) {
+  if_yes = match dilemma {
+    :town => [if storm.rent_due { 4 } else { 2 }, 0, if storm.flood { -3 } else { -1 }]
+    :violet => [if storm.low_violet { 3 } else { 1 }, if storm.inspector { -4 } else { -2 }, 0]
+    :supper => [0, if storm.wedding { 3 } else { 2 }, if storm.tired_crew { -4 } else { -1 }]
+  }
+
+  for at, amount in if_yes {
+    books[at] += if is_yes { amount } else { -amount }
+  }
+}

@@ -80,14 +80,14 @@ fn home_after(first: Storm, late_nights: Int) -> Game {
 test "a balance of 0 isn't in the red" {
   // Spirits are 5 - 12 for Gilding - 4 for a tired night + 11 for soup.
   tab = open_game(home_after(Storm { tired_crew: true }, 1))
-  expect ledger(tab) == ["17", "9", "0"] and tab.count(css(".in-the-red")) == 0
+  expect ledger(tab) == ["17", "9", "0"] and tab.count(css(".ours .in-the-red")) == 0
   expect tab.has_text(css(".affairs"), "nothing is in the red")
 }
 
 test "a balance of -1 is in the red" {
   // Spirits are 5 - 12 for Gilding - 3 for late nights + 9 for soup.
   tab = open_game(home_after(Storm {}, 3))
-  expect ledger(tab) == ["17", "17", "−1"] and tab.texts(css(".in-the-red")) == ["−1"]
+  expect ledger(tab) == ["17", "17", "−1"] and tab.texts(css(".ours .in-the-red")) == ["−1"]
   expect tab.texts(css(".affairs"))
     == ["Iris meets your train, with news. Spirits are so low that the crew is on strike."]
 }
