@@ -54,3 +54,5 @@ pub fn drabbs_ledger(game: Game) -> Ledger {
 
   Ledger.after(entries)
 }
+
+pub fn lead(game: Game) -> Int { our_ledger(game).score() - drabbs_ledger(game).score() }

@@ -1,7 +1,7 @@
 // A game with weather that's written by hand, so that tests can work out what should happen.
 import ./almanac { Almanac, Coincidence, deal }
 import ./dilemma { Dilemma }
-import ./game { Game }
+import ./game { Game, Lesson }
 import ./storm { Storm }
 
 // All season, the goose comes with the inspector, and the crew is tired on Tuesdays.
@@ -87,6 +87,17 @@ pub fn after_close_season() -> Game {
   }
 
   game
+}
+
+// A lesson in the storm of one of that weather's letters, which are counted from 1.
+pub fn lesson_in(letter: Int, dilemma: Dilemma, answer: Bool) -> Lesson {
+  Lesson { storm: deal(6).vacation[letter - 1], dilemma, answer }
+}
+
+pub fn home_with(lessons: [Lesson]) -> Game {
+  var game = after_close_season()
+  for lesson in lessons { game.play(:teach(lesson)) }
+  gone_on(game, 6)
 }
 
 // Adds an answer to the purse, the good name and the spirits, without any of the game's own tables.

@@ -1,5 +1,5 @@
 hgroup { margin-top: 1.5rem; text-align: center }
-.headline { font-size: clamp(1.7rem, 5vw, 2.6rem) }
+.headline { font-size: clamp(1.4rem, 4vw, 2rem) }
 .affairs { color: var(--ink); font-size: 1.1rem }
 
 .gallery { display: flex; flex-wrap: wrap; justify-content: center; gap: 1.5rem 1rem; margin: 2rem 0 1.5rem }

@@ -1,5 +1,6 @@
-// The homecoming: how the deputy did, what misled her, and her five rainbows.
+// The homecoming: the prize, how the deputy did, what misled her, and her five rainbows.
 import ../art/crayon { Drawing }
+import ../parts/award { Award }
 import ../parts/chips { Entries }
 import ../parts/letter { Correspondence }
 import ../rules/almanac { vacation_length }
@@ -11,9 +12,10 @@ import ../words/homecoming { confession, headline, state_of_affairs }
 pub view Home(game: Game) {
   review = Review.of(game)
 
+  <Award game={game}/>
   <hgroup>
     <p class="eyebrow">"Home again"</p>
-    <h2 class="headline" tabindex="-1" autofocus>{headline(review)}</h2>
+    <h2 class="headline">{headline(review)}</h2>
     <p class="affairs">{state_of_affairs(review)}</p>
   </hgroup>
   <div class="gallery">

@@ -11,6 +11,7 @@ import ../rules/record
 import ../rules/storm { Fact, Storm, Weekday }
 import ../state
 import ../words/remarks { lesson_remark }
+import ../words/story { contest_rules }
 
 pub view Lessons(game: Game) {
   var storm = Storm {}
@@ -23,7 +24,10 @@ pub view Lessons(game: Game) {
         orders={Orders.of(it => record.guess(game, it, @storm)?.answer)}
         is_staged={true}
       />
-      <figcaption><Remark words={lesson_remark(game)}/></figcaption>
+      <figcaption>
+        <Remark words={lesson_remark(game)}/>
+        <p class="contest">{contest_rules}" Her decisions count, so teach her well."</p>
+      </figcaption>
     </figure>
     <section class="sheet">
       <hgroup>

@@ -18,7 +18,7 @@ ol {
 }
 
 .unreadable { color: var(--red-ink); font-weight: bold; text-wrap: balance }
-li { margin: 0; text-wrap: balance }
+li, .contest { margin: 0; text-wrap: balance }
 button { justify-self: center; height: auto; padding: 0.7rem 2rem; font-size: 1.2rem }
 
 b {

@@ -3,6 +3,7 @@ import ../art/rainbow { Orders }
 import ../art/scene { Scene }
 import ../rules/storm { Storm }
 import ../state
+import ../words/story { contest_rules }
 
 pub view Welcome() {
   <main class="welcome">
@@ -30,6 +31,7 @@ pub view Welcome() {
         "Stage a few last lessons, and leave her in charge. She has promised to write."
       </li>
     </ol>
+    <p class="contest"><b>"Win a brush"</b>{contest_rules}</p>
     if state.is_unreadable {
       <p class="unreadable" role="status">
         "Your saved game couldn’t be read, so you’ll have to start a new season."

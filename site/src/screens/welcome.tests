@@ -1,6 +1,7 @@
 import test_tabs { css, open_tab }
 import ../helpers { as_saved, open_game, open_save, play }
-import ../rules/samples { new_game }
+import ../rules/prize { Prize }
+import ../rules/samples { after_season, new_game }
 
 with test_tabs
 
@@ -31,4 +32,11 @@ test "a tab that's in the middle of a game plays on if the save is spoiled, and 
   play(tab, ["Favor Gilding"])
   tab.reload()
   expect tab.texts(css(".dilemma h3")) == ["Skimp on violet?"] and not tab.is_visible(apology)
+}
+
+test "the title page and the lessons explain the contest, with the lead that each prize needs" {
+  tab = if each(true, false) { open_tab("/") } else { open_game(after_season()) }
+  [rules] = tab.texts(css(".contest")) else panic("it isn't explained once")
+  expect rules.contains("Drabb & Sons") and rules.contains("lowest account")
+  expect rules.words().list().filter_map(it => it.to_int()) == Prize.all.map(it => it.least_lead)
 }

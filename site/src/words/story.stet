@@ -3,6 +3,9 @@ import ../rules/almanac { season_length }
 import ../rules/dilemma { Dilemma }
 import ../rules/storm { Storm }
 
+pub const contest_rules = "Your rival is Drabb & Sons, and a firm’s score is its lowest account. "
+  + "Come home 1 ahead of them for the Bronze Brush, 4 for the Silver or 8 for the Golden."
+
 pub const storm_names: List<Text> = [
   "The First Drizzle",
   "The Umbrella Snatcher",

@@ -1,0 +1,31 @@
+// The top of the homecoming: the lead, what it has won, and how far off the next prize is.
+import ../art/prizes { Gloating, Trophy }
+import ../rules/contest
+import ../rules/game { Game }
+import ../rules/prize { prize_for, shortfall }
+import ./chips { with_minus }
+
+pub view Award(game: Game) {
+  lead = contest.lead(game)
+
+  <section class="sheet award">
+    <figure>
+      if prize_for(lead) is some(prize) { <Trophy prize={prize}/> } else { <Gloating/> }
+    </figure>
+    <div>
+      <h2 tabindex="-1" autofocus>"Your lead is {with_minus(lead)}"</h2>
+      <p class="won">
+        match prize_for(lead) {
+          some(prize) => "You’ve won the {prize.label}!"
+          none => "There’s no prize, and Drabb has come to gloat."
+        }
+      </p>
+      <p class="next">
+        match shortfall(lead) {
+          some(short) => "You’re {short.amount} short of the {short.prize.label}."
+          none => "There’s no higher prize."
+        }
+      </p>
+    </div>
+  </section>
+}
