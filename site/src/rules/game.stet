@@ -15,6 +15,14 @@ pub type Stage = season(storm: StormNumber) | lessons | vacation(newest: LetterN
 // A pretend storm, in which the foreman settles one dilemma while the deputy watches.
 pub data Lesson { storm: Storm, dilemma: Dilemma, answer: Bool }
 
+// The lessons of one vacation, in order. Its lead and its prize are worked out from them.
+pub data Try { lessons: List<Lesson> } where lessons.size <= max_lessons
+
+// Only a try from an older save can.
+pub fn Try.repeats_a_lesson(self) -> Bool {
+  @lessons.any(lesson => @lessons.count(it => it == lesson) > 1)
+}
+
 // An answer of the deputy's, which the foreman has marked "Not what I meant".
 pub data Objection { letter: LetterNumber, dilemma: Dilemma, answer: Bool }
 
@@ -28,6 +36,7 @@ pub type Move =
   | go_on
   | teach(Lesson)
   | cancel_lesson(Size)
+  | use_lessons(Try)
   | object(Objection, is_marked: Bool)
   | rewind
 
@@ -40,6 +49,8 @@ pub type Game {
   pub readonly lessons: List<Lesson> = [],
   // The marks from every try. `record.is_shown` says which are on this try's letters.
   pub readonly objections: List<Objection> = [],
+  // The tries that the foreman has gone back from. `tries` adds the one that's at home.
+  past_tries: List<Try> = [],
 }
   // No dilemma is skipped, and lessons wait for the season's end.
   claim match @stage {
@@ -56,6 +67,7 @@ pub type Game {
     }
   }
   claim if @stage is :season(_) { @objections.is_empty() }
+  claim if @stage is :season(_) { @past_tries.is_empty() }
 
 pub Game is Json {
   version = 2
@@ -137,6 +149,20 @@ pub fn Game.can_teach(self, lesson: Lesson) -> Bool {
   @stage == :lessons and @lessons.size < max_lessons and not @lessons.has(lesson)
 }
 
+// Every try, from the first. A game that's at home is one of them, even if it was saved before
+// there were tries.
+pub fn Game.tries(self) -> List<Try> {
+  claim if @stage == :home { result.has(Try { lessons: @lessons }) }
+  claim if @stage is :season(_) { result.is_empty() }
+
+  latest = Try { lessons: @lessons }
+  if @stage == :home and not @past_tries.has(latest) { @past_tries + [latest] } else { @past_tries }
+}
+
+pub fn Game.can_use(self, attempt: Try) -> Bool {
+  @stage == :lessons and @tries().has(attempt) and not attempt.repeats_a_lesson()
+}
+
 // How many screens come before this one.
 spec fn progress(stage: Stage) -> Int {
   match stage {
@@ -144,6 +170,14 @@ spec fn progress(stage: Stage) -> Int {
     :lessons => season_length
     :vacation(newest) => season_length + 1 + newest
     :home => season_length + 1 + vacation_length
+  }
+}
+
+pub spec fn Game.keeps_tries_of(self, earlier: Game) -> Bool {
+  every at in 0..earlier.tries().size {
+    @tries().get(at) == earlier.tries()[at]
+      and @almanac == earlier.almanac
+      and @answers == earlier.answers
   }
 }
 
@@ -163,6 +197,7 @@ pub fn Game.play(edit self, move: Move) {
     :teach(lesson) if (old self).can_teach(lesson) => old @lessons + [lesson]
     :cancel_lesson(at) if old @stage == :lessons and at < old @lessons.size =>
       (old @lessons)[..at] + (old @lessons)[at + 1..]
+    :use_lessons(attempt) if (old self).can_use(attempt) => attempt.lessons
     else => old @lessons
   }
 
@@ -218,6 +253,17 @@ pub fn Game.play(edit self, move: Move) {
       or move == :object(Objection { ..mark, answer: not mark.answer }, true)
   }
 
+  // Coming home adds a try, unless it has been made before, and no other move touches the tries.
+  claim @tries()
+    == if @stage == :home and not (old self).tries().has(Try { lessons: @lessons }) {
+      (old self).tries() + [Try { lessons: @lessons }]
+    } else {
+      (old self).tries()
+    }
+
+  // No try is lost or renumbered, and nothing changes that its lead is worked out from.
+  claim @keeps_tries_of(old self)
+
   // She can't be taught from the seaside.
   claim if old @stage is :vacation(_) | :home {
     @answers == old @answers and @lessons == old @lessons
@@ -229,6 +275,7 @@ pub fn Game.play(edit self, move: Move) {
     :go_on => if @open_dilemma() is none { @stage = @stage.next() }
     :teach(lesson) => if @can_teach(lesson) { @lessons.push(lesson) }
     :cancel_lesson(at) => if @stage == :lessons and at < @lessons.size { _ = @lessons.remove(at) }
+    :use_lessons(attempt) => if @can_use(attempt) { @lessons = attempt.lessons }
     :object(objection, is_marked) => if objection.letter < @stage.letter_count() {
       if is_marked {
         @objections.retain(other => not other.shares_place_with(objection))
@@ -237,7 +284,10 @@ pub fn Game.play(edit self, move: Move) {
         @objections.retain(other => other != objection)
       }
     }
-    :rewind => if @stage == :home { @stage = :lessons }
+    :rewind => if @stage == :home {
+      @past_tries = @tries()
+      @stage = :lessons
+    }
   }
 }
 

@@ -60,7 +60,7 @@ test "a letter can't be objected to before it comes, and a rewind keeps the obje
   game = gone_on(game, 4)
   expect game.stage == :home
   game.play(:rewind)
-  expect game == Game { ..after_season(), objections: marks }
+  expect game == Game { ..after_season(), objections: marks, past_tries: [Try { lessons: [] }] }
 }
 
 test "a game reads back as it was saved" (moves: List<Move>, is_late: Bool) {
@@ -112,4 +112,47 @@ test "a lesson can't be given twice in a row, before the season ends or after le
   var game = each(new_game(), after_season(), gone_on(after_season(), 1))
   for _ in 0..2 { game.play(:teach(lesson)) }
   expect game.lessons.size == if game.stage == :lessons { 1 } else { 0 }
+}
+
+const other_lesson = Lesson { ..lesson, answer: false }
+
+// Leaves with just these lessons, comes home and goes back.
+fn try_out(edit game: Game, lessons: [Lesson]) {
+  for _ in 0..max_lessons { game.play(:cancel_lesson(0)) }
+  for it in lessons { game.play(:teach(it)) }
+  game = gone_on(game, 6)
+  game.play(:rewind)
+}
+
+test "a try is recorded on coming home, and no sooner" {
+  expect gone_on(after_season(), each(0..=5)).tries() == []
+  expect gone_on(after_season(), 6).tries() == [Try { lessons: [] }]
+}
+
+test "the same lessons add no try, unless they're in another order" {
+  var game = after_season()
+  for _ in 0..2 {
+    try_out(edit game, [lesson, other_lesson])
+    try_out(edit game, [other_lesson, lesson])
+  }
+
+  expect game.tries().map(it => it.lessons) == [[lesson, other_lesson], [other_lesson, lesson]]
+  expect gone_on(game, 6).tries() == game.tries()
+  expect json.try_decode<Game>(json.encode(game)) == game
+}
+
+test "a try's lessons can be used only at the lessons, and only if it's listed and has no repeat" {
+  (plain, twice) = (Try { lessons: [other_lesson, lesson] }, Try { lessons: [lesson, lesson] })
+  var game = Game { ..after_season(), lessons: [lesson], past_tries: [plain, twice] }
+  expect not gone_on(game, each(1..=6)).can_use(plain)
+  for refused in [twice, Try { lessons: [] }] { game.play(:use_lessons(refused)) }
+  expect game.lessons == [lesson]
+  game.play(:use_lessons(plain))
+  expect game.lessons == [other_lesson, lesson]
+}
+
+test "a saved game can't have a try of four lessons, or one during the season" {
+  expect is_believed(after_season(), "past_tries", "[\{\"lessons\":{lessons_of(3)}}]")
+  expect not is_believed(after_season(), "past_tries", "[\{\"lessons\":{lessons_of(4)}}]")
+  expect not is_believed(new_game(), "past_tries", "[\{\"lessons\":[]}]")
 }
