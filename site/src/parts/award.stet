@@ -3,6 +3,7 @@ import ../art/prizes { Gloating, Trophy }
 import ../rules/contest
 import ../rules/game { Game }
 import ../rules/prize { prize_for, shortfall }
+import ../rules/standings { try_number }
 import ./chips { with_minus }
 
 pub view Award(game: Game) {
@@ -13,6 +14,7 @@ pub view Award(game: Game) {
       if prize_for(lead) is some(prize) { <Trophy prize={prize}/> } else { <Gloating/> }
     </figure>
     <div>
+      <p class="eyebrow">"This is Try {try_number(game)}"</p>
       <h2 tabindex="-1" autofocus>"Your lead is {with_minus(lead)}"</h2>
       <p class="won">
         match prize_for(lead) {

@@ -4,7 +4,7 @@ import ../rules/almanac { deal }
 import ../rules/dilemma { Dilemma }
 import ../rules/game { Lesson }
 import ../rules/samples {
-  after_close_season, after_dealt_season, after_habit, gone_on, home_with, lesson_in,
+  after_close_season, after_dealt_season, after_answers, gone_on, home_with, lesson_in,
 }
 
 with test_tabs
@@ -52,7 +52,7 @@ test "each brush is won from its least lead to its greatest" {
 }
 
 test "copying Drabb ties with him, and he gloats" {
-  tab = open_game(gone_on(after_habit(deal(6), [true, false, false]), 6))
+  tab = open_game(gone_on(after_answers(deal(6), [true, false, false]), 6))
   expect ledger(tab) == ["17", "12", "9"] and drabbs(tab) == ["17", "12", "9"]
   expect award(tab) == [
     "Drabb, gloating",

@@ -1,7 +1,7 @@
 import test_tabs { BrowserTab, css }
 import ../helpers { drabbs, ledger, open_game, play }
 import ../rules/almanac { deal }
-import ../rules/samples { after_close_season, after_habit, gone_on }
+import ../rules/samples { after_close_season, after_answers, gone_on }
 
 with test_tabs
 
@@ -37,6 +37,6 @@ test "Drabb keeps pace with the newest letter, and goes back with the foreman" {
 }
 
 test "a score can be below 0" {
-  tab = open_game(gone_on(after_habit(deal(6), [false, true, true]), 6))
+  tab = open_game(gone_on(after_answers(deal(6), [false, true, true]), 6))
   expect ledger(tab) == ["−7", "−2", "1"] and scores(tab) == ["−7", "9"]
 }

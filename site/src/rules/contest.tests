@@ -1,7 +1,7 @@
 import ./almanac { deal }
 import ./game { Move }
 import ./prize { prize_for }
-import ./samples { after_habit, gone_on, settle }
+import ./samples { after_answers, gone_on, settle }
 
 fn balances(ledger: Ledger) -> List<Int> { Account.all.map(it => ledger.balance(it)) }
 
@@ -25,5 +25,5 @@ test "Drabb's ledger agrees with plain bookkeeping after any move" (seed: Int, m
 }
 
 test "the same three answers in every storm win nothing" (seed: Int, habit: [Bool; 3]) {
-  expect prize_for(lead(gone_on(after_habit(deal(seed), habit), 6))) is none
+  expect prize_for(lead(gone_on(after_answers(deal(seed), habit), 6))) is none
 }

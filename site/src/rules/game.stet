@@ -159,6 +159,13 @@ pub fn Game.tries(self) -> List<Try> {
   if @stage == :home and not @past_tries.has(latest) { @past_tries + [latest] } else { @past_tries }
 }
 
+// The homecoming that this season would have after a try's lessons, with nothing marked.
+pub fn Game.home_after(self, attempt: Try) -> Game {
+  require @stage is not :season(_)
+
+  Game { almanac: @almanac, stage: :home, answers: @answers, lessons: attempt.lessons }
+}
+
 pub fn Game.can_use(self, attempt: Try) -> Bool {
   @stage == :lessons and @tries().has(attempt) and not attempt.repeats_a_lesson()
 }

@@ -67,11 +67,11 @@ pub fn after_dealt_season() -> Game {
   game
 }
 
-// Plays out a season in which the foreman always has these three answers.
-pub fn after_habit(almanac: Almanac, habit: [Bool]) -> Game {
+// Plays out a season with these answers, which begin again if they run out.
+pub fn after_answers(almanac: Almanac, answers: [Bool]) -> Game {
   var game = Game(almanac)
   for _ in 0..7 {
-    for answer in habit { game.play(:answer(answer)) }
+    for _ in 0..3 { game.play(:answer(answers[game.answers.size % answers.size])) }
     game.play(:go_on)
   }
 

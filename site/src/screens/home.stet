@@ -3,6 +3,7 @@ import ../art/crayon { Drawing }
 import ../parts/award { Award }
 import ../parts/chips { Entries }
 import ../parts/letter { Correspondence }
+import ../parts/tries { Tries }
 import ../rules/almanac { vacation_length }
 import ../rules/game { Game }
 import ../rules/review { Review, is_asked }
@@ -32,6 +33,7 @@ pub view Home(game: Game) {
     <button on.click={state.play(:rewind)}>"Go back and try other lessons"</button>
     <button class="primary" on.click={await state.start_over()}>"Play another season"</button>
   </div>
+  <Tries game={game}/>
   <Correspondence game={game} newest={vacation_length - 1}/>
 }
 

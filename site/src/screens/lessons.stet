@@ -5,6 +5,7 @@ import ../art/scene { Scene }
 import ../parts/chips { FactIcon, Facts }
 import ../parts/notebook { Notebook }
 import ../parts/remark { Remark }
+import ../parts/tries { Tries }
 import ../rules/dilemma { Dilemma }
 import ../rules/game { Game, Lesson, max_lessons }
 import ../rules/record
@@ -49,6 +50,7 @@ pub view Lessons(game: Game) {
     </section>
   </div>
   <Syllabus lessons={game.lessons}/>
+  <Tries game={game}/>
   <Notebook game={game} storm={@storm}/>
 }
 

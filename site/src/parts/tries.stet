@@ -1,0 +1,75 @@
+// A table of every try, newest first, with the best picked out.
+import fields
+import extra/data_table { Query, column }
+import ../rules/game { Game, Try }
+import ../rules/prize { prize_for }
+import ../rules/standings { Standing, best, standings }
+import ../state
+import ./chips { with_minus }
+
+pub data Line { number: Int }
+
+pub Line is fields.Fields
+
+pub view Tries(game: Game) {
+  live listed = standings(game)
+  live top = best(@listed)
+  live columns = [
+    column("try", "Try", sortable: false, has_data: false),
+    column("lead", "Lead", sortable: false, has_data: false),
+    column("prize", "Prize", sortable: false, has_data: false),
+    column("lessons", "Lessons", sortable: false, has_data: false),
+  ]
+
+  // One page has them all.
+  live query = Query { page_size: max(@listed.size, 1) }
+  live table = data_table.table(
+    @listed.map(it => Line { number: it.number }),
+    line => "Try {line.number}",
+    @columns,
+    @query,
+  )
+
+  winner = @top else return
+
+  <section class="sheet tries">
+    <header>
+      <h3>"Your {@listed.size.with_noun("try", "tries")} so far"</h3>
+      <p>"The best is Try {winner.number}, with a lead of {with_minus(winner.lead)}."</p>
+    </header>
+    <data_table.Table class="scroller" table={@table} label="Your tries">
+      view cell(line, field) {
+        standing = @listed.get(@listed.size - line.number) else return
+        match field {
+          "try" => {
+            <b class="try">"Try {line.number}"</b>
+            if standing == winner { " "<span class="best">"Best"</span> }
+          }
+          "lessons" => <Taught game={game} attempt={standing.attempt}/>
+          "lead" => <b class="lead">{with_minus(standing.lead)}</b>
+          else => <span class="prize">{prize_for(standing.lead)?.label else "No prize"}</span>
+        }
+      }
+    </data_table.Table>
+  </section>
+}
+
+view Taught(game: Game, attempt: Try) {
+  <div class="taught">
+    if attempt.lessons.is_empty() {
+      <i>"No lessons"</i>
+    } else {
+      <ol>
+        for at, lesson in attempt.lessons key at {
+          details = [lesson.storm.day.label] + lesson.storm.facts().map(it => it.label)
+          <li><b>{lesson.dilemma.order(lesson.answer)}</b>": {details.join(", ")}"</li>
+        }
+      </ol>
+    }
+    if game.can_use(attempt) {
+      <button class="small" on.click={state.play(:use_lessons(attempt))}>
+        "Use these lessons"
+      </button>
+    }
+  </div>
+}

@@ -1,0 +1,143 @@
+import test_tabs { BrowserTab, css, in_row, open_tab, wait }
+import ../helpers { as_saved, ledger, open_game, open_save, play }
+import ../rules/game { Game, Lesson }
+import ../rules/samples { after_close_season, gone_on, home_with, lesson_in }
+import ../rules/storm { Storm, Weekday }
+
+with test_tabs
+
+const go_back = "Go back and try other lessons"
+const use_them = "Use these lessons"
+
+// Each row, as in "Try 2, 8, Golden Brush".
+fn tries(tab: BrowserTab) -> List<Text> {
+  tab.texts(css(".tries .try, .tries .lead, .tries .prize")).chunks(3).map(row => row.join(", "))
+}
+
+fn best_try(tab: BrowserTab) -> List<Text> { tab.texts(css(".tries tr:has(.best) .try")) }
+
+fn this_try(tab: BrowserTab) -> List<Text> { tab.texts(css(".award .eyebrow")) }
+
+fn come_home(tab: BrowserTab) {
+  for _ in 0..6 { play(tab, [css("main .primary")]) }
+}
+
+// Goes back, and comes home again with just these lessons.
+fn retried(take game: Game, lessons: [Lesson]) -> Game {
+  game.play(:rewind)
+  for _ in 0..3 { game.play(:cancel_lesson(0)) }
+  for lesson in lessons { game.play(:teach(lesson)) }
+  gone_on(game, 6)
+}
+
+fn three_tries() -> Game {
+  lessons = [lesson_in(2, :violet, true), lesson_in(4, :town, false)]
+  retried(retried(home_with([]), lessons), lessons.reversed())
+}
+
+const three_rows: List<Text> = [
+  "Try 3, 8, Golden Brush",
+  "Try 2, 8, Golden Brush",
+  "Try 1, 4, Silver Brush",
+]
+
+test "there's no try until the foreman has come home" {
+  tab = open_game(after_close_season())
+  expect tab.count(css(".tries")) == 0
+  come_home(tab)
+  expect tries(tab) == ["Try 1, 4, Silver Brush"] and this_try(tab) == ["This is Try 1"]
+  expect tab.texts(css(".taught")) == ["No lessons"] and best_try(tab) == ["Try 1"]
+}
+
+test "tries are listed newest first, and one's lessons can be used again" {
+  set_time_limit(2m)
+  tab = open_game(three_tries())
+  expect tries(tab) == three_rows
+    and best_try(tab) == ["Try 2"]
+    and this_try(tab) == ["This is Try 3"]
+  expect tab.is_visible("The best is Try 2, with a lead of 8.") and tab.count(use_them) == 0
+  skimp = "Skimp: Sunday, Flood, Violet low, Inspector, Wedding, Crew tired, Kite"
+  sopping = "Paint for Sopping: Friday, Rent due, Inspector, Goose"
+  expect tab.texts(css(".taught li")) == [sopping, skimp, skimp, sopping]
+
+  play(tab, [go_back, in_row("Try 2", use_them)])
+  expect tab.texts(css(".lesson b")) == ["Lesson 1: Skimp", "Lesson 2: Paint for Sopping"]
+  expect tries(tab) == three_rows and best_try(tab) == ["Try 2"] and tab.count(css("dialog")) == 0
+  tab.reload()
+  come_home(tab)
+  expect this_try(tab) == ["This is Try 2"] and tries(tab) == three_rows
+
+  play(tab, [go_back, in_row("Try 1", use_them)])
+  expect tab.count(css(".lesson")) == 0 and tab.is_visible("3 lessons left before your train")
+}
+
+test "the tries last until the foreman agrees to a new season, which has none" {
+  set_time_limit(2m)
+  tab = open_game(three_tries())
+  play(tab, ["Play another season", "Cancel"])
+  expect tries(tab) == three_rows
+  play(tab, ["Play another season", "Start a new season"])
+  for _ in 0..7 {
+    for _ in 0..3 { play(tab, [css(".choices .yes")]) }
+    play(tab, [css("main .primary")])
+  }
+
+  expect tab.is_visible("Stage a lesson") and tab.count(css(".tries")) == 0
+}
+
+test "a tab that has fallen behind loses none of the tries that another has made" {
+  var behind = home_with([]), ahead = three_tries()
+  behind.play(:rewind)
+  ahead.play(:rewind)
+  tab = open_game(behind)
+  tab.store(:local, "foreman", as_saved(ahead), is_heard: false)
+  play(tab, [each(use_them, "Go on vacation")])
+  expect tab.stored(:local, "foreman") == as_saved(ahead) and tries(tab) == three_rows
+}
+
+test "a try that one tab comes home from, and another goes back from, is listed once" {
+  first = open_game(gone_on(after_close_season(), 5))
+  second = open_tab("/")
+  first.click("Take the train home")
+  second.click(go_back)
+  wait(1s)
+  expect tries(first) == ["Try 1, 4, Silver Brush"] and tries(second) == tries(first)
+}
+
+test "every try is listed, however many there are" {
+  set_time_limit(2m)
+  var game = home_with([])
+  for day in Weekday.all {
+    for letter in 1..=5 {
+      lesson = lesson_in(letter, :supper, true)
+      game = retried(game, [Lesson { ..lesson, storm: Storm { ..lesson.storm, day } }])
+    }
+  }
+
+  expect open_game(game).texts(css(".tries .try")) == List.filled_by(36, at => "Try {36 - at}")
+}
+
+// The page wrote the first two before a mark had an answer, and the third before there were tries.
+const repeated_lesson: [u8] = embed "../saves/repeated_lesson.json"
+const eight_marks: [u8] = embed "../saves/eight_marks.json"
+const home_before_tries: [u8] = embed "../saves/home_before_tries.json"
+
+test "an older save that's at home opens as Try 1, which outlasts going back" {
+  tab = open_save(each(eight_marks.utf8_lossy(), home_before_tries.utf8_lossy()))
+  expect ledger(tab) == ["21", "10", "5"] and tab.texts(css(".findings dd"))[0] == "7"
+  expect this_try(tab) == ["This is Try 1"]
+    and tab.is_visible("You’re 5 short of the Bronze Brush.")
+  play(tab, [go_back])
+  tab.reload()
+  expect tries(tab) == ["Try 1, −4, No prize"] and tab.count(use_them) == 1
+}
+
+test "an older save's try that repeats a lesson is listed, and can't be used again" {
+  tab = open_save(repeated_lesson.utf8_lossy())
+  expect tab.count(css(".tries")) == 0
+  come_home(tab)
+  expect ledger(tab) == ["29", "10", "5"]
+  play(tab, [go_back])
+  expect tries(tab) == ["Try 1, −4, No prize"] and tab.count(use_them) == 0
+  expect tab.texts(css(".taught li")) == List.filled(2, "Favor Gilding: Monday, Rent due")
+}
