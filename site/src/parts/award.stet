@@ -2,6 +2,7 @@
 import ../art/prizes { Gloating, Trophy }
 import ../rules/contest
 import ../rules/game { Game }
+import ../rules/influence { changed_decisions, lead_without_lessons }
 import ../rules/prize { prize_for, shortfall }
 import ../rules/standings { try_number }
 import ./chips { with_minus }
@@ -27,6 +28,10 @@ pub view Award(game: Game) {
           some(short) => "You’re {short.amount} short of the {short.prize.label}."
           none => "There’s no higher prize."
         }
+      </p>
+      <p class="influence">
+        "Your lessons changed {changed_decisions(game).with_noun("decision", "decisions")}. "
+        "Your lead without them is {with_minus(lead_without_lessons(game))}."
       </p>
     </div>
   </section>

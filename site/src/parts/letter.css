@@ -29,7 +29,8 @@ h2, .signature { font-size: 1.5rem; font-style: italic }
   border-left: 3px solid var(--edge);
 }
 
-.report p { grid-column: 1 / -1 }
+.report p, .second-thought { grid-column: 1 / -1 }
+.second-thought { padding: 0.05rem 0.5rem; border-radius: 6px; background: #fff3bf; font-style: italic }
 .report .link { font: inherit; text-decoration: underline }
 label { min-height: 24px; align-items: center; color: var(--faint-ink); font-size: 0.85rem }
 

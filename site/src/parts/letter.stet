@@ -4,9 +4,10 @@ import widgets/tabs
 import ../art/crayon { Drawing }
 import ../rules/dilemma { Dilemma }
 import ../rules/game { Game, LetterNumber, Objection }
+import ../rules/influence { answer_without_lessons }
 import ../rules/record
 import ../state
-import ../words/letters { crises, misgiving, reasoning }
+import ../words/letters { crises, misgiving, reasoning, second_thought }
 import ../words/remarks { deed }
 import ../words/story { case_name, outcome }
 import ./case_file { Citation }
@@ -74,6 +75,9 @@ view Report(game: Game, letter: LetterNumber, dilemma: Dilemma) {
       if misgiving(dilemma, storm, decision) is some(words) { "{words} " }
       {outcome(dilemma, storm, decision.answer)}
     </p>
+    if answer_without_lessons(game, letter, dilemma) is some(answer) {
+      <div class="second-thought">{second_thought(dilemma, answer)}</div>
+    }
     <Entries entries={dilemma.entries(storm, decision.answer)}/>
     <label>
       <input

@@ -84,6 +84,26 @@ pub fn misgiving(dilemma: Dilemma, storm: Storm, decision: Decision) -> Text? {
   }
 }
 
+// What she adds to a decision that the lessons changed. `answer` is the one that she didn't give.
+pub fn second_thought(dilemma: Dilemma, answer: Bool) -> Text {
+  "Without your lessons, I’d have {deed_done(dilemma, answer)}."
+}
+
+table deed_done(dilemma: Dilemma, answer: Bool) -> Str {
+  :town   | true  => "favored Gilding"
+  :town   | false => "painted for Sopping"
+  :violet | true  => "skimped on violet"
+  :violet | false => "laid it on thick"
+  :supper | true  => "kept working"
+  :supper | false => "stopped for soup"
+}
+
+test "a second thought has the last word of the button for that answer" {
+  (dilemma, answer) = (each(Dilemma.town, :violet, :supper), each(true, false))
+  word = dilemma.order(answer).cut_last(' ').1 else "skimp"
+  expect second_thought(dilemma, answer).contains(word)
+}
+
 test "nobody complains of a difference that's on her side" {
   watched = Storm { inspector: true }
   skimped = decide([Case { number: 0, storm: Storm {}, answer: true }], watched)

@@ -1,0 +1,53 @@
+import test_tabs { BrowserTab, css }
+import ../helpers { open_game, open_save, play }
+import ../rules/dilemma { Dilemma }
+import ../rules/samples { after_close_season, gone_on, home_with, lesson_in }
+
+with test_tabs
+
+// For each letter, the dilemmas that it says a lesson changed, as in "town violet".
+fn changes(tab: BrowserTab) -> List<Text> {
+  var found = List<Text>()
+  for letter in 1..=5 {
+    tab.click("Letter {letter}")
+    changed = Dilemma.all.filter(it => tab.count(css(".report-{it.name} .second-thought")) == 1)
+    found.push(changed.map(it => it.name).join(" "))
+  }
+
+  found
+}
+
+fn influence(tab: BrowserTab) -> Text { tab.texts(css(".influence")).join("") }
+
+test "with no lesson, no letter says that one changed anything" {
+  tab = open_game(home_with([]))
+  expect changes(tab) == ["", "", "", "", ""]
+  expect influence(tab) == "Your lessons changed 0 decisions. Your lead without them is 4."
+}
+
+test "her letters say which answers the lessons changed, and the homecoming counts them" {
+  tab = open_game(home_with([lesson_in(2, :violet, true), lesson_in(4, :town, false)]))
+  expect changes(tab) == ["town violet", "violet", "town violet", "town", "violet"]
+  expect influence(tab) == "Your lessons changed 7 decisions. Your lead without them is 4."
+}
+
+test "a letter names the other answer as soon as it comes" {
+  var game = after_close_season()
+  game.play(:teach(lesson_in(2, :violet, true)))
+  tab = open_game(gone_on(game, 2))
+  expect tab.texts(css(".report-violet b")) == ["skimp on violet"]
+  expect tab.texts(css(".second-thought")) == ["Without your lessons, I’d have laid it on thick."]
+}
+
+const repeated_lesson: [u8] = embed "../saves/repeated_lesson.json"
+
+test "a decision doesn't count as changed if only her reasons are" {
+  tab = open_save(repeated_lesson.utf8_lossy())
+  for _ in 0..6 { play(tab, [css("main .primary")]) }
+  expect changes(tab) == ["", "town", "town", "town", "town"]
+  expect influence(tab) == "Your lessons changed 4 decisions. Your lead without them is −4."
+
+  // With no lessons, she says here that it wasn't Sunday.
+  tab.click("Letter 1")
+  expect tab.has_text(css(".report-town"), "the rent wasn’t due")
+}
