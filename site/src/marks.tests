@@ -62,7 +62,7 @@ test "the same decisions arrive marked again after going back, and after a reloa
 
 // Monday, with only the rent due, which turns her town answers in letters 2 to 5.
 fn retry_with_rent_lesson(tab: BrowserTab) {
-  play(tab, [go_back, "Rent due", css(".answers span", text: "Favor Gilding")])
+  play(tab, [go_back, "Rent due", css(".answers .order", text: "Favor Gilding")])
   expect drawn_tree(tab, :town).starts_with("(Is the rent due? ")
 }
 

@@ -100,7 +100,7 @@ fn give_lessons(tab: BrowserTab, edit rng: Rng, edit diary: List<DiaryEntry>) {
     var facts = tab.texts(css(".props [aria-pressed=true]"))
     facts.insert(0, "Monday")
     is_yes = lesson == 2
-    play(tab, [css(".answers span", text: order(dilemma, is_yes))])
+    play(tab, [css(".answers .order", text: order(dilemma, is_yes))])
     diary.push(DiaryEntry { name: "Lesson {lesson}", facts, dilemma, is_yes })
   }
 }

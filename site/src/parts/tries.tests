@@ -82,7 +82,7 @@ test "the tries last until the foreman agrees to a new season, which has none" {
     play(tab, [css("main .primary")])
   }
 
-  expect tab.is_visible("Stage a lesson") and tab.count(css(".tries")) == 0
+  expect tab.is_visible("Stage a lesson") and tab.count(css(".tries, .rehearsals")) == 0
 }
 
 test "a tab that has fallen behind loses none of the tries that another has made" {

@@ -5,14 +5,33 @@ figcaption { margin-top: 8px }
 .props { display: grid; grid-template-columns: repeat(auto-fit, minmax(max(7.5rem, 30%), 1fr)); gap: 0.35rem }
 .props > * { width: 100%; min-width: 0; justify-content: start }
 
-.props [aria-pressed="true"] {
+.rehearsals {
+  display: flex;
+  flex-wrap: wrap;
+  align-items: center;
+  gap: 0.3rem;
+  padding-bottom: 0.6rem;
+  border-bottom: 1px solid var(--edge);
+}
+
+[aria-pressed="true"] {
   border-color: var(--primary);
   background: var(--primary);
   color: white;
 }
 
 .answers { display: grid; grid-template-columns: 1fr 1fr; gap: 0.35rem }
-.answers button { position: relative; height: 2.2rem; padding-inline: 0.25rem }
+
+.answers button {
+  position: relative;
+  display: grid;
+  align-content: center;
+  gap: 0;
+  height: auto;
+  padding: 0.35rem 0.25rem 0.25rem;
+  line-height: 1.2;
+  white-space: normal;
+}
 
 /* Her pick is still worth reading when it can't be pressed, so it loses its tint and doesn't fade. */
 .answers button:disabled:has(small) {

@@ -2,7 +2,7 @@
 import icons { Icon }
 import ../art/rainbow { Orders }
 import ../art/scene { Scene }
-import ../parts/chips { FactIcon, Facts }
+import ../parts/chips { Entries, FactIcon, Facts }
 import ../parts/notebook { Notebook }
 import ../parts/remark { Remark }
 import ../parts/tries { Tries }
@@ -11,6 +11,7 @@ import ../rules/game { Game, Lesson, max_lessons }
 import ../rules/record
 import ../rules/storm { Fact, Storm, Weekday }
 import ../state
+import ../words/letters { crises }
 import ../words/remarks { lesson_remark }
 import ../words/story { contest_rules }
 
@@ -38,9 +39,15 @@ pub view Lessons(game: Game) {
       <p>
         "Set up a pretend storm, and Iris will show you what she’d do in it. Try to catch her out."
       </p>
+      // Until the foreman has come home once, these would give her storms away.
+      if not game.tries().is_empty() {
+        <Rehearsals storms={game.almanac.vacation} storm={edit @storm}/>
+      }
       <Props storm={edit @storm}/>
       if left > 0 {
-        <p>"To spend a lesson, press the answer that you would give."</p>
+        <p>
+          "To spend a lesson, press the answer that you would give. The stakes are only pretend."
+        </p>
       } else {
         <p>"You’re out of lessons, unless you take one back."</p>
       }
@@ -52,6 +59,17 @@ pub view Lessons(game: Game) {
   <Syllabus lessons={game.lessons}/>
   <Tries game={game}/>
   <Notebook game={game} storm={@storm}/>
+}
+
+view Rehearsals(storms: List<Storm>, edit storm: Storm) {
+  <div class="rehearsals" role="group" aria-label="Rehearse a letter">
+    <span>"Rehearse a letter:"</span>
+    for letter, hers in storms key letter {
+      <button class="small" aria-pressed={@storm == hers} on.click={@storm = hers}>
+        {crises[letter].title}
+      </button>
+    }
+  </div>
 }
 
 view Props(edit storm: Storm) {
@@ -79,7 +97,8 @@ view Answers(game: Game, storm: Storm, dilemma: Dilemma) {
         disabled={not game.can_teach(lesson)}
         on.click={state.play(:teach(lesson))}
       >
-        <span>{dilemma.order(answer)}</span>
+        <span class="order">{dilemma.order(answer)}</span>
+        <Entries entries={dilemma.entries(storm, answer)}/>
         if hers == answer { <small>"her pick"</small> }
       </button>
     }

@@ -1,12 +1,13 @@
 import test_tabs { BrowserTab, css }
 import ../helpers { drawn_tree, ledger, open_game, open_save, painted, play, remark }
-import ../rules/samples { after_dealt_season, after_season }
+import ../rules/dilemma { Dilemma }
+import ../rules/samples { after_close_season, after_dealt_season, after_season, home_with }
 
 with test_tabs
 
-fn teach(tab: BrowserTab, order: Str) { play(tab, [css(".answers span", text: order)]) }
+fn teach(tab: BrowserTab, order: Str) { play(tab, [css(".answers .order", text: order)]) }
 
-fn her_picks(tab: BrowserTab) -> List<Text> { tab.texts(css(".answers button:has(small) span")) }
+fn her_picks(tab: BrowserTab) -> List<Text> { tab.texts(css(".answers button:has(small) .order")) }
 
 test "props show what she would do, and a lesson cures her of the goose" {
   tab = open_game(after_season())
@@ -73,7 +74,7 @@ test "taking back a lesson restores the one that it overruled" {
 }
 
 fn disabled_orders(tab: BrowserTab) -> List<Text> {
-  tab.texts(css(".answers button:disabled span"))
+  tab.texts(css(".answers button:disabled .order"))
 }
 
 test "a lesson on the list can't be pressed again, even if it's overruled, until it's taken back" {
@@ -128,4 +129,57 @@ test "what she saw sorts its days as the week goes, and its cases as they happen
     == ["Monday", "Monday", "Tuesday", "Tuesday", "Tuesday", "Friday", "Saturday", "Sunday"]
   tab.click("Case")
   expect tab.texts(css("tbody tr > :first-child"))[6..] == ["Storm 7", "Lesson 1"]
+}
+
+fn stakes(tab: BrowserTab, dilemma: Dilemma) -> List<Text> {
+  tab.texts(css(".answers[aria-label='{dilemma.question}'] .entries span"))
+}
+
+test "the buttons show the staged storm's stakes, and there's no letter to rehearse at first" {
+  tab = open_game(after_close_season())
+  expect tab.count(css(".rehearsals")) == 0
+  expect stakes(tab, :town) == ["Purse +2", "Spirits −1", "Spirits +1", "Purse −2"]
+  tab.click("Rent due")
+  expect stakes(tab, :town) == ["Purse +4", "Spirits −1", "Spirits +1", "Purse −4"]
+}
+
+fn stage(tab: BrowserTab) -> List<Text> {
+  tab.texts(css(".spread .weekday, .props [aria-pressed=true]"))
+}
+
+test "rehearsing a letter only sets the stage, and lessons given there win the Golden Brush" {
+  tab = open_game(home_with([]))
+  play(tab, ["Go back and try other lessons", "Goose"])
+  trees = Dilemma.all.map(it => drawn_tree(tab, it))
+  saved = tab.stored(:local, "foreman")
+  tab.click("The Shed Splitter")
+  expect stage(tab)
+    == ["Sunday", "Flood", "Violet low", "Inspector", "Wedding", "Crew tired", "Kite"]
+  expect tab.value("Weekday") == "sunday" and tab.is_visible("3 lessons left before your train")
+  expect Dilemma.all.map(it => drawn_tree(tab, it)) == trees
+    and tab.stored(:local, "foreman") == saved
+  expect stakes(tab, :violet) == ["Purse +3", "Good name −4", "Good name +4", "Purse −3"]
+
+  teach(tab, "Skimp")
+  tab.click("The Ladder Lifter")
+  teach(tab, "Paint for Sopping")
+  expect ledger(tab) == ["12", "21", "15"]
+  for _ in 0..6 { play(tab, [css("main .primary")]) }
+  expect ledger(tab) == ["17", "20", "17"] and tab.is_visible("You’ve won the Golden Brush!")
+  expect tab.is_visible("This is Try 2") and tab.is_visible("The best is Try 2, with a lead of 8.")
+}
+
+test "each letter's button stages the storm that the letter told of" {
+  tab = open_game(home_with([]))
+  var letters = List<(Text, List<Text>)>()
+  for letter in 1..=5 {
+    tab.click("Letter {letter}")
+    letters.push((tab.texts(css(".letter h2"))[0], tab.texts(css(".letter .facts li"))))
+  }
+
+  play(tab, ["Go back and try other lessons"])
+  for (title, facts) in letters {
+    tab.click(title)
+    expect stage(tab) == facts and tab.texts(css(".rehearsals [aria-pressed=true]")) == [title]
+  }
 }
