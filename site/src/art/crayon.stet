@@ -9,7 +9,7 @@ pub view Drawing(game: Game, letter: LetterNumber) {
   orders = Orders.of(dilemma => record.decision(game, letter, dilemma).answer)
 
   <figure class="drawing">
-    <div class="crayon"><Scene storm={storm} orders={orders}/></div>
+    <div class="crayon"><Scene storm={storm} orders={orders} letter={letter}/></div>
     <figcaption>"{describe(orders, storm)}."</figcaption>
   </figure>
 }

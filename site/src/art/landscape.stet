@@ -41,7 +41,7 @@ view Rain() {
   <g transform="translate(20 84) scale(1.1)"><Cloud color="#5d6b85"/></g>
 }
 
-view Cloud(color: Literal) {
+pub view Cloud(color: Literal) {
   <path
     d="M18 0a18 18 0 0 1 6-35a27 27 0 0 1 50-8a22 22 0 0 1 38 12a16 16 0 0 1 6 31z"
     fill={color}

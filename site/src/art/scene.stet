@@ -1,5 +1,7 @@
 // A picture of the valley after a storm, with everything that the deputy could notice in it.
+import ../rules/game { LetterNumber }
 import ../rules/storm { Fact, Storm }
+import ./crises { Crisis, describe_crisis }
 import ./curtains { Curtains }
 import ./figures {
   Goose, Inspector, Iris, Kite, Landlord, Newlyweds, Painter, Signpost, SoupPot, VioletJar,
@@ -7,14 +9,16 @@ import ./figures {
 import ./landscape { FarHills, Light, Sky, Valley }
 import ./rainbow { Ladder, Orders, Rainbow }
 
-pub view Scene(storm: Storm, orders: Orders, is_staged: Bool = false) {
+// With a `letter`, it shows that letter's crisis too.
+pub view Scene(storm: Storm, orders: Orders, is_staged: Bool = false, letter: LetterNumber? = none) {
+  aside = letter.map(it => ", while {describe_crisis(it)}") else ""
   center = if orders.favors_payer == true { 232 } else { 566 }
 
   <svg
     class="scene sky-{light(orders).name}"
     viewBox="0 0 800 420"
     role="img"
-    aria-label={describe(orders, storm)}
+    aria-label="{describe(orders, storm)}{aside}"
   >
     <Sky light={light(orders)}/>
     <FarHills/>
@@ -24,6 +28,7 @@ pub view Scene(storm: Storm, orders: Orders, is_staged: Bool = false) {
       </g>
     }
     <Valley is_flooded={storm.flood}/>
+    if letter is some(number) { <Crisis letter={number} is_mirrored={orders.favors_payer == true}/> }
     if orders.favors_payer is not none {
       <g transform="translate({center} 332)">
         <Ladder/>
