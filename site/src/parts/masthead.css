@@ -21,7 +21,7 @@ ol {
 }
 
 li { margin: 0 }
-li + li::before { content: "›"; margin-right: 0.5rem }
+li + li::before { content: "›"; margin-right: 0.5rem; color: var(--faint-ink); font-weight: normal }
 li[aria-current="step"] { color: var(--primary-text); font-weight: bold }
 
 @media (width < 60rem) {
