@@ -141,3 +141,25 @@ test "an older save's try that repeats a lesson is listed, and can't be used aga
   expect tries(tab) == ["Try 1, −4, No prize"] and tab.count(use_them) == 0
   expect tab.texts(css(".taught li")) == List.filled(2, "Favor Gilding: Monday, Rent due")
 }
+
+test "the tries, the rehearsals and the scores fit a phone" {
+  set_time_limit(2m)
+  tab = open_game(three_tries())
+  tab.resize(each(320, 360), 700)
+  for _ in 0..2 {
+    expect not tab.overflows_horizontally(css("html"))
+    expect not tab.overflows_horizontally(css(".scoreboard")) and tries(tab) == three_rows
+    expect not tab.overflows_horizontally(css(".tries .scroller"))
+    if tab.count(go_back) == 1 { play(tab, [go_back]) }
+  }
+
+  play(tab, ["The Big One", in_row("Try 1", use_them)])
+  expect tab.count(css(".lesson")) == 0
+}
+
+test "no screen breaks under random clicks once there are tries" {
+  set_time_limit(5m)
+  var game = three_tries()
+  game.play(:rewind)
+  open_game(game).run_random_steps(60)
+}
