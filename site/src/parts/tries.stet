@@ -2,6 +2,7 @@
 import fields
 import extra/data_table { Query, column }
 import ../rules/game { Game, Try }
+import ../rules/influence { untaught }
 import ../rules/prize { prize_for }
 import ../rules/standings { Standing, best, standings }
 import ../state
@@ -12,7 +13,11 @@ pub data Line { number: Int }
 pub Line is fields.Fields
 
 pub view Tries(game: Game) {
-  live listed = standings(game)
+  // Neither of these changes with a mark or a lesson, so the leads aren't worked out again then.
+  live season = untaught(game)
+  live tries = game.tries()
+  live listed = standings(@season, @tries)
+  live is_at_lessons = game.stage == :lessons
   live top = best(@listed)
   live columns = [
     column("try", "Try", sortable: false, has_data: false),
@@ -45,7 +50,7 @@ pub view Tries(game: Game) {
             <b class="try">"Try {line.number}"</b>
             if standing == winner { " "<span class="best">"Best"</span> }
           }
-          "lessons" => <Taught game={game} attempt={standing.attempt}/>
+          "lessons" => <Taught attempt={standing.attempt} is_at_lessons={@is_at_lessons}/>
           "lead" => <b class="lead">{with_minus(standing.lead)}</b>
           else => <span class="prize">{prize_for(standing.lead)?.label else "No prize"}</span>
         }
@@ -54,7 +59,7 @@ pub view Tries(game: Game) {
   </section>
 }
 
-view Taught(game: Game, attempt: Try) {
+view Taught(attempt: Try, is_at_lessons: Bool) {
   <div class="taught">
     if attempt.lessons.is_empty() {
       <i>"No lessons"</i>
@@ -66,7 +71,7 @@ view Taught(game: Game, attempt: Try) {
         }
       </ol>
     }
-    if game.can_use(attempt) {
+    if is_at_lessons and not attempt.repeats_a_lesson() {
       <button class="small" on.click={state.play(:use_lessons(attempt))}>
         "Use these lessons"
       </button>

@@ -5,7 +5,7 @@ import ./dilemma { Dilemma }
 import ./game { Game, LetterNumber, Try }
 import ./record
 
-fn untaught(game: Game) -> Game { game.home_after(Try { lessons: [] }) }
+pub fn untaught(game: Game) -> Game { game.home_after(Try { lessons: [] }) }
 
 // The answer that she'd have given with no lessons, if it isn't the one in her letter.
 pub fn answer_without_lessons(game: Game, letter: LetterNumber, dilemma: Dilemma) -> Bool? {

@@ -4,17 +4,17 @@ import ./game { Game, Try }
 
 pub data Standing { number: Int, attempt: Try, lead: Int }
 
-// Every try, newest first.
-pub fn standings(game: Game) -> List<Standing> {
-  claim result.size == game.tries().size
+// How these tries come out after this game's season, newest first.
+pub fn standings(game: Game, tries: [Try]) -> List<Standing> {
+  require game.stage is not :season(_)
+  claim result.size == tries.size
   claim every at in 0..result.size {
     standing = result[at]
     standing.number == result.size - at
-      and standing.attempt == game.tries()[standing.number - 1]
+      and standing.attempt == tries[standing.number - 1]
       and standing.lead == lead(game.home_after(standing.attempt))
   }
 
-  tries = game.tries()
   List.filled_by(tries.size, at => {
     number = tries.size - at
     attempt = tries[number - 1]

@@ -40,12 +40,14 @@ test "each try is listed with the lead that it came home with, and gets it again
       diary.push(Standing { number: diary.size + 1, attempt, lead: lead(game) })
     }
 
-    expect standings(game) == diary.reversed() and diary[try_number(game) - 1].attempt == attempt
+    expect standings(game, game.tries()) == diary.reversed()
+      and diary[try_number(game) - 1].attempt == attempt
     game.play(:rewind)
   }
 
   for standing in diary {
     game.play(:use_lessons(standing.attempt))
-    expect lead(gone_on(game, 6)) == standing.lead and standings(game) == diary.reversed()
+    expect lead(gone_on(game, 6)) == standing.lead
+      and standings(game, game.tries()) == diary.reversed()
   }
 }
