@@ -20,11 +20,19 @@ spec fn holds_in(coincidence: Coincidence, storm: Storm) -> Bool {
   storm.answers(coincidence.trivia) == storm.has(coincidence.fact)
 }
 
+// Neither rare nor usual: it's so in 5 to 7 of the twelve storms.
+pub spec fn is_middling(almanac: Almanac, fact: Fact) -> Bool {
+  5 <= almanac.season.count(it => it.has(fact)) + almanac.vacation.count(it => it.has(fact)) <= 7
+}
+
 pub fn deal(seed: Int) -> Almanac {
   // The homecoming tells the foreman that this was so.
   claim every coincidence in result.coincidences {
     every storm in result.season { holds_in(coincidence, storm) }
   }
+
+  // This is why no habit does better than that of Drabb & Sons.
+  claim every fact: Fact { fact == :goose or fact == :kite or is_middling(result, fact) }
 
   var rng = random.new(seed)
   coincidences = pick_coincidences(edit rng)
@@ -57,12 +65,27 @@ fn pick<T: Copy>(edit rng: Rng, choices: [T]) -> T { choices[rng.below(choices.s
 
 // Deals four storms that between them pose each dilemma in all four of its forms.
 fn deal_round(edit rng: Rng) -> List<Storm> {
+  claim result.size == 4
+  claim every fact: Fact { fact == :goose or fact == :kite or result.count(it => it.has(fact)) == 2 }
+
   var storms = List.filled_by(4, _ => Storm { kite: rng.chance(0.4) })
-  for dilemma in Dilemma.all {
+  for done, dilemma in Dilemma.all {
+    invariant storms.size == 4 and every dealt in Dilemma.all[..done] {
+      storms.count(it => it.has(dealt.facts().0)) == 2 and storms.count(it => it.has(dealt.facts().1)) == 2
+    }
+
     (first, second) = dilemma.facts()
     var forms = [(false, false), (false, true), (true, false), (true, true)]
     rng.shuffle(edit forms)
+    prove forms.count(it => it.0) == 2 and forms.count(it => it.1) == 2
+    spec before = storms
     for at, edit storm in storms {
+      invariant storms.size == 4
+      invariant every k in 0..at { storms[k].has(first) == forms[k].0 and storms[k].has(second) == forms[k].1 }
+      invariant every k in 0..4 {
+        every fact: Fact { fact == first or fact == second or storms[k].has(fact) == before[k].has(fact) }
+      }
+
       storm.set(first, forms[at].0)
       storm.set(second, forms[at].1)
     }
@@ -78,6 +101,7 @@ fn arrange(edit rng: Rng, edit storm: Storm, coincidences: [Coincidence], holds:
     and second.trivia is :falls_on(_)
   proved require every coincidence in coincidences { coincidence.fact != :goose }
   claim every coincidence in coincidences { holds_in(coincidence, storm) == holds }
+  claim every fact: Fact { fact == :goose or storm.has(fact) == (old storm).has(fact) }
 
   for coincidence in coincidences {
     is_so = storm.has(coincidence.fact) == holds

@@ -47,10 +47,25 @@ pub fn Dilemma.facts(self) -> (Fact, Fact) { (temptation(self).raised_by, scrupl
 
 pub data Entry { account: Account, amount: Int }
 
+// What an answer adds to one account, or takes from it.
+pub spec fn gain(dilemma: Dilemma, storm: Storm, answer: Bool, account: Account) -> Int {
+  (won, lost) = (temptation(dilemma), scruple(dilemma))
+  if_yes = if won.account == account {
+    won.amount(storm)
+  } else if lost.account == account {
+    -lost.amount(storm)
+  } else {
+    0
+  }
+
+  if answer { if_yes } else { -if_yes }
+}
+
 pub fn Dilemma.entries(self, storm: Storm, answer: Bool) -> List<Entry> {
   // It's always a dilemma: either answer gains something and costs something else.
   claim result.size == 2 and result[0].amount > 0 > result[1].amount
   claim result[0].account != result[1].account
+  claim every account: Account { sum_for(result, account) == gain(self, storm, answer, account) }
 
   won = if answer { temptation(self) } else { scruple(self) }
   lost = if answer { scruple(self) } else { temptation(self) }
@@ -66,7 +81,13 @@ pub proof fn trivia_changes_no_stakes(dilemma: Dilemma, storm: Storm, answer: Bo
     == dilemma.entries(Storm { ..storm, day: :monday, goose: false, kite: false }, answer)
 }
 
+pub spec fn sum_for(entries: [Entry], account: Account) -> Int {
+  entries.sum(entry => if entry.account == account { entry.amount } else { 0 })
+}
+
 pub fn total(entries: [Entry], account: Account) -> Int {
+  claim result == sum_for(entries, account)
+
   entries.filter(entry => entry.account == account).sum(entry => entry.amount)
 }
 

@@ -180,14 +180,6 @@ spec fn progress(stage: Stage) -> Int {
   }
 }
 
-pub spec fn Game.keeps_tries_of(self, earlier: Game) -> Bool {
-  every at in 0..earlier.tries().size {
-    @tries().get(at) == earlier.tries()[at]
-      and @almanac == earlier.almanac
-      and @answers == earlier.answers
-  }
-}
-
 // A move that doesn't fit the game's stage does nothing.
 pub fn Game.play(edit self, move: Move) {
   claim @almanac == old @almanac
@@ -269,7 +261,8 @@ pub fn Game.play(edit self, move: Move) {
     }
 
   // No try is lost or renumbered, and nothing changes that its lead is worked out from.
-  claim @keeps_tries_of(old self)
+  claim every at, attempt in (old self).tries() { @tries().get(at) == attempt }
+  claim if not (old self).tries().is_empty() { @answers == old @answers }
 
   // She can't be taught from the seaside.
   claim if old @stage is :vacation(_) | :home {

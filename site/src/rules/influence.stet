@@ -23,6 +23,12 @@ pub fn answer_without_lessons(game: Game, letter: LetterNumber, dilemma: Dilemma
   // No lesson is given the credit unless there was one about this dilemma.
   claim if result is not none { game.lessons.any(it => it.dilemma == dilemma) }
 
+  prove if game.lessons.all(it => it.dilemma != dilemma) {
+    record.cases(game, dilemma) == record.cases(untaught(game), dilemma)
+  } by {
+    record.same_record_same_cases(game, untaught(game), dilemma)
+  }
+
   otherwise = record.decision(untaught(game), letter, dilemma).answer
   if otherwise == record.decision(game, letter, dilemma).answer { none } else { otherwise }
 }

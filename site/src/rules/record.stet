@@ -1,7 +1,7 @@
 // What the deputy has witnessed in a game, what she does with it, and how the ledger stands.
 import ./almanac { season_length }
 import ./deputy { Decision, decide }
-import ./dilemma { Account, Dilemma, Entry, total }
+import ./dilemma { Account, Dilemma, Entry, gain, sum_for, total }
 import ./game { Game, LetterNumber, Objection }
 import ./learning { go_the_same_way, is_overruled, learn }
 import ./storm { Storm }
@@ -53,6 +53,8 @@ spec fn are_in_order(cases: [Case]) -> Bool {
 pub fn cases(game: Game, dilemma: Dilemma) -> List<Case> {
   claim every case: Case { result.has(case) == was_witnessed(game, dilemma, case) }
   claim are_in_order(result)
+  claim result == range_list(0, season_length + game.lessons.size)
+    .filter_map(it => find_case(game, dilemma, it))
 
   var found = List<Case>()
   for number in 0..season_length + game.lessons.size {
@@ -167,18 +169,85 @@ pub fn is_shown(game: Game, mark: Objection) -> Bool {
     and decision(game, mark.letter, mark.dilemma).answer == mark.answer
 }
 
+// Her cases for a dilemma depend on nothing but the season and the lessons about that dilemma.
+pub proof fn same_record_same_cases(a: Game, b: Game, dilemma: Dilemma) {
+  require a.almanac == b.almanac and a.answers == b.answers
+  require a.lessons == b.lessons
+    or (b.lessons.is_empty() and a.lessons.all(it => it.dilemma != dilemma))
+  claim cases(a, dilemma) == cases(b, dilemma)
+
+  prove every number: Size {
+    find_case(a, dilemma, number) == find_case(b, dilemma, number)
+  }
+}
+
+// What the foreman's answer to one dilemma has done to an account, which is nothing until it's
+// given.
+pub spec fn foreman_gain(game: Game, number: Int, dilemma: Dilemma, account: Account) -> Int {
+  answer = game.answer(number, dilemma) else return 0
+  gain(dilemma, game.almanac.season[number], answer, account)
+}
+
+pub spec fn deputy_gain(game: Game, letter: Int, dilemma: Dilemma, account: Account) -> Int {
+  gain(dilemma, game.almanac.vacation[letter], decision(game, letter, dilemma).answer, account)
+}
+
+// The same, for every dilemma in the first few storms or letters.
+pub spec fn season_gain(game: Game, storms: Int, account: Account) -> Int {
+  range_list(0, storms)
+    .sum(number => Dilemma.all.sum(it => foreman_gain(game, number, it, account)))
+}
+
+pub spec fn vacation_gain(game: Game, letters: Int, account: Account) -> Int {
+  range_list(0, letters)
+    .sum(letter => Dilemma.all.sum(it => deputy_gain(game, letter, it, account)))
+}
+
 // Lessons are only pretend, so they cost nothing.
 pub fn foreman_entries(game: Game) -> List<Entry> {
-  Dilemma.all.flat_map(dilemma => {
-    real = cases(game, dilemma).filter(case => case.number < season_length)
-    real.flat_map(case => dilemma.entries(case.storm, case.answer))
-  })
+  claim every account: Account {
+    sum_for(result, account) == season_gain(game, season_length, account)
+  }
+
+  var entries = List<Entry>()
+  for number in 0..season_length {
+    invariant every account: Account {
+      sum_for(entries, account) == season_gain(game, number, account)
+    }
+
+    for at, dilemma in Dilemma.all {
+      invariant every account: Account {
+        sum_for(entries, account)
+          == season_gain(game, number, account)
+            + Dilemma.all[..at].sum(it => foreman_gain(game, number, it, account))
+      }
+
+      answer = game.answer(number, dilemma) else continue
+      entries.append(dilemma.entries(game.almanac.season[number], answer))
+    }
+  }
+
+  entries
 }
 
 pub fn deputy_entries(game: Game) -> List<Entry> {
+  claim every account: Account {
+    sum_for(result, account) == vacation_gain(game, game.stage.letter_count(), account)
+  }
+
   var entries = List<Entry>()
   for letter in 0..game.stage.letter_count() {
-    for dilemma in Dilemma.all {
+    invariant every account: Account {
+      sum_for(entries, account) == vacation_gain(game, letter, account)
+    }
+
+    for at, dilemma in Dilemma.all {
+      invariant every account: Account {
+        sum_for(entries, account)
+          == vacation_gain(game, letter, account)
+            + Dilemma.all[..at].sum(it => deputy_gain(game, letter, it, account))
+      }
+
       answer = decision(game, letter, dilemma).answer
       entries.append(dilemma.entries(game.almanac.vacation[letter], answer))
     }
