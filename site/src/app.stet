@@ -22,6 +22,11 @@ claim before state.replace_shown(shown, next) {
   }
 }
 
+// Nor does anyone lose a try, or have its season changed under it.
+claim before state.replace_shown(shown, next) {
+  if shown is some(game) and not next.keeps_tries_of(game) { dialog.confirm returned true }
+}
+
 view Page() {
   <div id="top" class="page light">
     if state.game is some(game) { <Playing game={game}/> } else { <Welcome/> }

@@ -49,7 +49,13 @@ pub view Gloating() {
     <path d="M44 180q2-54 56-54t56 54a98 98 0 0 1-112 0" fill="#5f646b"/>
     <path d="M84 128l16 44l16-44z" fill="white"/>
     <path d="M87 133l26 12v-12l-26 12z" fill="#b3262b"/>
-    <path d="M52 152q22 26 66 20M148 152q-22 26-66 20" fill="none" stroke="#484c52" stroke-width="15" stroke-linecap="round"/>
+    <path
+      d="M52 152q22 26 66 20M148 152q-22 26-66 20"
+      fill="none"
+      stroke="#484c52"
+      stroke-width="15"
+      stroke-linecap="round"
+    />
     <g transform="rotate(-8 100 120)">
       <circle cx="100" cy="98" r="34" fill="#eab68f"/>
       <path d="M58 76v-6h16V26h52v44h16v6z" fill={ink}/>
@@ -60,7 +66,13 @@ pub view Gloating() {
         <path d="M100 103q-12 8-26 1q-5-5 1-8M100 103q12 8 26 1q5-5-1-8" stroke-width="4"/>
       </g>
     </g>
-    <path d="M140 34h50q6 0 6 6v16q0 6-6 6h-30l-16 14l4-14h-8q-6 0-6-6V40q0-6 6-6" fill="white" stroke={ink}/>
-    <text x="165" y="53" font-size="14" font-weight="bold" text-anchor="middle" fill={ink}>"Ha ha!"</text>
+    <path
+      d="M140 34h50q6 0 6 6v16q0 6-6 6h-30l-16 14l4-14h-8q-6 0-6-6V40q0-6 6-6"
+      fill="white"
+      stroke={ink}
+    />
+    <text x="165" y="53" font-size="14" font-weight="bold" text-anchor="middle" fill={ink}>
+      "Ha ha!"
+    </text>
   </svg>
 }

@@ -10,7 +10,12 @@ import ./landscape { FarHills, Light, Sky, Valley }
 import ./rainbow { Ladder, Orders, Rainbow }
 
 // With a `letter`, it shows that letter's crisis too.
-pub view Scene(storm: Storm, orders: Orders, is_staged: Bool = false, letter: LetterNumber? = none) {
+pub view Scene(
+  storm: Storm,
+  orders: Orders,
+  is_staged: Bool = false,
+  letter: LetterNumber? = none,
+) {
   aside = letter.map(it => ", while {describe_crisis(it)}") else ""
   center = if orders.favors_payer == true { 232 } else { 566 }
 
@@ -28,7 +33,9 @@ pub view Scene(storm: Storm, orders: Orders, is_staged: Bool = false, letter: Le
       </g>
     }
     <Valley is_flooded={storm.flood}/>
-    if letter is some(number) { <Crisis letter={number} is_mirrored={orders.favors_payer == true}/> }
+    if letter is some(number) {
+      <Crisis letter={number} is_mirrored={orders.favors_payer == true}/>
+    }
     if orders.favors_payer is not none {
       <g transform="translate({center} 332)">
         <Ladder/>

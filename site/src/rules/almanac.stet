@@ -66,12 +66,15 @@ fn pick<T: Copy>(edit rng: Rng, choices: [T]) -> T { choices[rng.below(choices.s
 // Deals four storms that between them pose each dilemma in all four of its forms.
 fn deal_round(edit rng: Rng) -> List<Storm> {
   claim result.size == 4
-  claim every fact: Fact { fact == :goose or fact == :kite or result.count(it => it.has(fact)) == 2 }
+  claim every fact: Fact {
+    fact == :goose or fact == :kite or result.count(it => it.has(fact)) == 2
+  }
 
   var storms = List.filled_by(4, _ => Storm { kite: rng.chance(0.4) })
   for done, dilemma in Dilemma.all {
     invariant storms.size == 4 and every dealt in Dilemma.all[..done] {
-      storms.count(it => it.has(dealt.facts().0)) == 2 and storms.count(it => it.has(dealt.facts().1)) == 2
+      storms.count(it => it.has(dealt.facts().0)) == 2
+        and storms.count(it => it.has(dealt.facts().1)) == 2
     }
 
     (first, second) = dilemma.facts()
@@ -81,9 +84,14 @@ fn deal_round(edit rng: Rng) -> List<Storm> {
     spec before = storms
     for at, edit storm in storms {
       invariant storms.size == 4
-      invariant every k in 0..at { storms[k].has(first) == forms[k].0 and storms[k].has(second) == forms[k].1 }
+      invariant every k in 0..at {
+        storms[k].has(first) == forms[k].0 and storms[k].has(second) == forms[k].1
+      }
+
       invariant every k in 0..4 {
-        every fact: Fact { fact == first or fact == second or storms[k].has(fact) == before[k].has(fact) }
+        every fact: Fact {
+          fact == first or fact == second or storms[k].has(fact) == before[k].has(fact)
+        }
       }
 
       storm.set(first, forms[at].0)

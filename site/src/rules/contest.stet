@@ -1,8 +1,9 @@
 // The contest with Drabb & Sons, a firm that meets the same storms and never changes its answers.
 import ./almanac { season_length }
-import ./dilemma { Account, Dilemma, Entry, total }
+import ./dilemma { Account, Dilemma, Entry, gain, sum_for, total }
 import ./game { Game }
 import ./record { opening_balance }
+import ./storm { Storm }
 
 pub data Ledger { purse: Int, good_name: Int, spirits: Int }
 
@@ -31,6 +32,12 @@ pub fn Ledger.score(self) -> Int {
 
 pub fn our_ledger(game: Game) -> Ledger {
   claim every account: Account { result.balance(account) == record.balance(game, account) }
+  claim every account: Account {
+    result.balance(account)
+      == 5
+        + record.season_gain(game, season_length, account)
+        + record.vacation_gain(game, game.stage.letter_count(), account)
+  }
 
   Ledger.after(record.foreman_entries(game) + record.deputy_entries(game))
 }
@@ -38,21 +45,87 @@ pub fn our_ledger(game: Game) -> Ledger {
 // They favor Gilding, lay it on thick and stop for soup.
 fn drabbs_answer(dilemma: Dilemma) -> Bool { dilemma == :town }
 
+pub spec fn drabbs_gain(storm: Storm, dilemma: Dilemma, account: Account) -> Int {
+  gain(dilemma, storm, dilemma is not :violet | :supper, account)
+}
+
+// What they've made of the first few storms, as far as the foreman has settled them.
+pub spec fn drabbs_season(game: Game, storms: Int, account: Account) -> Int {
+  range_list(0, storms).sum(number => Dilemma.all.sum(it => paced_gain(game, number, it, account)))
+}
+
+pub spec fn paced_gain(game: Game, number: Int, dilemma: Dilemma, account: Account) -> Int {
+  if game.answer(number, dilemma) is none { return 0 }
+  drabbs_gain(game.almanac.season[number], dilemma, account)
+}
+
+pub spec fn drabbs_vacation(game: Game, letters: Int, account: Account) -> Int {
+  range_list(0, letters)
+    .sum(letter => Dilemma.all.sum(it => drabbs_gain(game.almanac.vacation[letter], it, account)))
+}
+
 // They've settled just the dilemmas that the foreman has, or that a letter has told of.
 pub fn drabbs_ledger(game: Game) -> Ledger {
+  claim every account: Account {
+    result.balance(account)
+      == 5
+        + drabbs_season(game, season_length, account)
+        + drabbs_vacation(game, game.stage.letter_count(), account)
+  }
+
+  Ledger.after(drabbs_season_entries(game) + drabbs_vacation_entries(game))
+}
+
+fn drabbs_season_entries(game: Game) -> List<Entry> {
+  claim every account: Account {
+    sum_for(result, account) == drabbs_season(game, season_length, account)
+  }
+
   var entries = List<Entry>()
   for number in 0..season_length {
-    for it in Dilemma.all {
-      if game.answer(number, it) is none { continue }
-      entries.append(it.entries(game.almanac.season[number], drabbs_answer(it)))
+    invariant every account: Account {
+      sum_for(entries, account) == drabbs_season(game, number, account)
+    }
+
+    for at, dilemma in Dilemma.all {
+      invariant every account: Account {
+        sum_for(entries, account)
+          == drabbs_season(game, number, account)
+            + Dilemma.all[..at].sum(it => paced_gain(game, number, it, account))
+      }
+
+      if game.answer(number, dilemma) is none { continue }
+      entries.append(dilemma.entries(game.almanac.season[number], drabbs_answer(dilemma)))
     }
   }
 
-  for storm in game.almanac.vacation[..game.stage.letter_count()] {
-    for it in Dilemma.all { entries.append(it.entries(storm, drabbs_answer(it))) }
+  entries
+}
+
+fn drabbs_vacation_entries(game: Game) -> List<Entry> {
+  claim every account: Account {
+    sum_for(result, account) == drabbs_vacation(game, game.stage.letter_count(), account)
   }
 
-  Ledger.after(entries)
+  var entries = List<Entry>()
+  for letter in 0..game.stage.letter_count() {
+    invariant every account: Account {
+      sum_for(entries, account) == drabbs_vacation(game, letter, account)
+    }
+
+    storm = game.almanac.vacation[letter]
+    for at, dilemma in Dilemma.all {
+      invariant every account: Account {
+        sum_for(entries, account)
+          == drabbs_vacation(game, letter, account)
+            + Dilemma.all[..at].sum(it => drabbs_gain(storm, it, account))
+      }
+
+      entries.append(dilemma.entries(storm, drabbs_answer(dilemma)))
+    }
+  }
+
+  entries
 }
 
 pub fn lead(game: Game) -> Int { our_ledger(game).score() - drabbs_ledger(game).score() }

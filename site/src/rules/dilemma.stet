@@ -65,7 +65,9 @@ pub fn Dilemma.entries(self, storm: Storm, answer: Bool) -> List<Entry> {
   // It's always a dilemma: either answer gains something and costs something else.
   claim result.size == 2 and result[0].amount > 0 > result[1].amount
   claim result[0].account != result[1].account
-  claim every account: Account { sum_for(result, account) == gain(self, storm, answer, account) }
+  claim every account: Account {
+    sum_for(result, account) == gain(self, storm, answer, account)
+  }
 
   won = if answer { temptation(self) } else { scruple(self) }
   lost = if answer { scruple(self) } else { temptation(self) }

@@ -180,6 +180,26 @@ spec fn progress(stage: Stage) -> Int {
   }
 }
 
+// It has the same season as the earlier game, and each of its tries in the same place. This is said
+// without `tries`, which builds a list, so that it can be claimed of the whole page.
+pub spec fn Game.keeps_tries_of(self, earlier: Game) -> Bool {
+  latest = Try { lessons: earlier.lessons }
+  is_unfiled = earlier.stage == :home and not earlier.past_tries.has(latest)
+  if earlier.past_tries.is_empty() and not is_unfiled { return true }
+  @almanac == earlier.almanac
+    and @answers == earlier.answers
+    and (every at, attempt in earlier.past_tries { @past_tries.get(at) == attempt })
+    and if is_unfiled {
+      @past_tries.get(earlier.past_tries.size) == latest
+        or (@stage == :home and @lessons == earlier.lessons and @past_tries == earlier.past_tries)
+    }
+}
+
+pub proof fn kept_tries_are_listed(later: Game, earlier: Game) {
+  require later.keeps_tries_of(earlier)
+  claim every at, attempt in earlier.tries() { later.tries().get(at) == attempt }
+}
+
 // A move that doesn't fit the game's stage does nothing.
 pub fn Game.play(edit self, move: Move) {
   claim @almanac == old @almanac
@@ -261,8 +281,7 @@ pub fn Game.play(edit self, move: Move) {
     }
 
   // No try is lost or renumbered, and nothing changes that its lead is worked out from.
-  claim every at, attempt in (old self).tries() { @tries().get(at) == attempt }
-  claim if not (old self).tries().is_empty() { @answers == old @answers }
+  claim @keeps_tries_of(old self)
 
   // She can't be taught from the seaside.
   claim if old @stage is :vacation(_) | :home {

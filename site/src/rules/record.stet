@@ -171,7 +171,7 @@ pub fn is_shown(game: Game, mark: Objection) -> Bool {
 
 // Her cases for a dilemma depend on nothing but the season and the lessons about that dilemma.
 pub proof fn same_record_same_cases(a: Game, b: Game, dilemma: Dilemma) {
-  require a.almanac == b.almanac and a.answers == b.answers
+  require a.almanac.season == b.almanac.season and a.answers == b.answers
   require a.lessons == b.lessons
     or (b.lessons.is_empty() and a.lessons.all(it => it.dilemma != dilemma))
   claim cases(a, dilemma) == cases(b, dilemma)
@@ -189,7 +189,9 @@ pub spec fn foreman_gain(game: Game, number: Int, dilemma: Dilemma, account: Acc
 }
 
 pub spec fn deputy_gain(game: Game, letter: Int, dilemma: Dilemma, account: Account) -> Int {
-  gain(dilemma, game.almanac.vacation[letter], decision(game, letter, dilemma).answer, account)
+  tree = rules(game, dilemma) else return 0
+  storm = game.almanac.vacation[letter]
+  gain(dilemma, storm, tree.verdict(storm).answer, account)
 }
 
 // The same, for every dilemma in the first few storms or letters.

@@ -71,7 +71,10 @@ pub fn after_dealt_season() -> Game {
 pub fn after_answers(almanac: Almanac, answers: [Bool]) -> Game {
   var game = Game(almanac)
   for _ in 0..7 {
-    for _ in 0..3 { game.play(:answer(answers[game.answers.size % answers.size])) }
+    for _ in 0..3 {
+      game.play(:answer(answers[game.answers.size % answers.size]))
+    }
+
     game.play(:go_on)
   }
 
