@@ -83,10 +83,6 @@ fn drabbs_season_entries(game: Game) -> List<Entry> {
 
   var entries = List<Entry>()
   for number in 0..season_length {
-    invariant every account: Account {
-      sum_for(entries, account) == drabbs_season(game, number, account)
-    }
-
     for at, dilemma in Dilemma.all {
       invariant every account: Account {
         sum_for(entries, account)

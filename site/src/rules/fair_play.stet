@@ -63,6 +63,7 @@ pub proof fn listed_lead_is_what_you_get(game: Game, at: Size, home: Game) {
 
   claim lead(home) == listed.lead
 
+  // The game that the listed lead comes from differs only in its marks and its tries.
   ledgers_tell_only_what_has_happened(home, untaught(game).home_after(listed.attempt))
 }
 

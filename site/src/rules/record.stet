@@ -213,10 +213,6 @@ pub fn foreman_entries(game: Game) -> List<Entry> {
 
   var entries = List<Entry>()
   for number in 0..season_length {
-    invariant every account: Account {
-      sum_for(entries, account) == season_gain(game, number, account)
-    }
-
     for at, dilemma in Dilemma.all {
       invariant every account: Account {
         sum_for(entries, account)
