@@ -53,6 +53,9 @@ These must always hold:
   wasn't so.
 - Two tabs that save within a few milliseconds may lose a move, since the browser has no lock on its
   storage.
+- A version of the page from before the contest still opens a game, but drops its tries.
+- There's no limit on tries, and each one's lead is worked out as the list is drawn. That's hardly
+  noticed with 100, and takes a few seconds with 1,000.
 
 ## The rules that it keeps
 
@@ -64,8 +67,8 @@ These are proved of the code in site/src/rules, for every game, whenever that co
   that are on record for it, from the season and the lessons, each counted once. The storms and
   lessons that are picked out for "What she saw" are just those. (record.stet)
 - **The record is what you did.** Only your own answers and lessons add to it, a past storm's answers
-  stand, and it can't change while you're away. Taking back a lesson removes that one, and no move
-  reorders the lessons. (game.stet)
+  stand, and it can't change while you're away. Taking back a lesson removes that one. Using a try's
+  lessons puts just those on the list, in order, and no other move reorders it. (game.stet)
 - **Her rules reproduce every case,** unless the very same storm has since had the other answer, and
   then they give its latest answer. She'd have grown the same tree without the overruled cases. A
   case that her rules agree with is listed on its leaf, and a tree has fewer questions than cases.
@@ -89,13 +92,28 @@ These are proved of the code in site/src/rules, for every game, whenever that co
 - **The homecoming adds up.** The decisions that you let stand are her 15 less the marks that show,
   so they number from 0 to 15. An account is reported in the red just if its balance is below 0.
   (review.stet)
+- **Both ledgers add up.** Each account is 5, plus the stakes of the dilemmas that you've answered and
+  of the letters that have come. Yours goes by your answers and her trees, and Drabb's by their three
+  answers. A score is the lowest account. Neither ledger depends on marks, tries or a storm whose
+  letter hasn't come. (record.stet, contest.stet, fair_play.stet)
+- **Each prize goes to just the leads given above.** The amount that you're short by wins the next
+  prize, and one less doesn't. (prize.stet)
+- **The same three answers in every storm, with no lessons, win no prize** on any weather that can be
+  dealt. (fair_play.stet)
+- **Coming home adds a try unless it's already listed,** and no other move changes the tries. They're
+  listed newest first, each with the lead that you have on coming home with its lessons. The best is
+  picked by lead, then by fewest lessons, then by earliest. (game.stet, standings.stet,
+  fair_play.stet)
+- **A decision counts as changed just if her tree with no lessons gives the other answer,** and never
+  without a lesson about that dilemma. Adding those up, and the lead without lessons, are only
+  tested. (influence.stet)
 - No dilemma, storm or letter can be skipped, and there are at most three lessons. Every answer gains
   something and costs something else, and the goose, a kite and the weekday change neither. A
   coincidence that's dealt holds in all seven storms. (game.stet, dilemma.stet, almanac.stet)
 
 The compiler also checks that no handler saves a game except through `replace_shown`. It's proved
-that none asks it to change a game's weather, or to drop more than one answer, until you've said yes
-to a question. What that question says is only tested. (app.stet)
+that none asks it to change a game's weather, to drop more than one answer, or to lose or change a
+try, until you've said yes to a question. What that question says is only tested. (app.stet)
 
 ### Only tested
 
@@ -105,9 +123,14 @@ to a question. What that question says is only tested. (app.stet)
   and checks them, "What she saw", and each letter's reasons, citations and drawing. marks.tests
   follows the marks over several tries in the same way. The tests in words/ check how each fact and
   weekday is worded.
+- **That the screen gives away no storm.** spoilers.tests plays two games as far as the last letter,
+  and compares the words on each screen with those of a game whose storms to come are all different.
+- **Rehearsing, and the drawings.** A test in Chromium checks that each crisis is clear of the
+  rainbow. The color of the progress bar's arrows has only been looked at.
 - **Helpers that the claims share with the code:** how a storm answers a question, how far apart two
-  different storms are, that a lesson is refused out of turn, when an answer can be taken back, and
-  the ledger's balances, which are compared with plain bookkeeping.
+  different storms are, that a lesson is refused out of turn, when an answer can be taken back or a
+  try's lessons used, that the lead is one score less the other, and the size of each stake, for
+  which both ledgers are compared with plain bookkeeping.
 - **Several tabs.** `replace_shown` drops a move or a new season if another tab has played on since
   it was asked for.
 - Her choice of questions, the homecoming's other figures, the rest of the weather, saving and
@@ -116,9 +139,10 @@ to a question. What that question says is only tested. (app.stet)
 ### Checked at run time
 
 A saved game is checked as it's loaded. If it has the wrong number of storms or answers, a fourth or
-early lesson, two marks in one place or a mark during the season, it counts as unreadable. So does an
-older save with a mark on a letter that hasn't come. It's also checked on each call that a letter
-isn't asked for during the season, nor the homecoming before you're home.
+early lesson, a try of four lessons, two marks in one place, or a mark or a try during the season, it
+counts as unreadable. So does an older save with a mark on a letter that hasn't come. It's also
+checked on each call that a letter or a try's lead isn't asked for during the season, nor the
+homecoming before you're home.
 
 ## What was decided where the brief is silent
 
@@ -139,7 +163,10 @@ isn't asked for during the season, nor the homecoming before you're home.
   reasons, and otherwise it waits. Unticking it removes it, and marking her other answer replaces it.
   The homecoming counts just the marks that show. An older save's marks belong to the answers that
   its letters give.
-- An account in the red changes only the ending.
+- An account in the red changes only the ending and the score.
+- Only a try's lessons are saved, and its lead and prize are worked out from them. "Use these lessons"
+  is on the lessons screen alone. A long list of tries scrolls, under a line that names the best.
+- A lead below 0 is written as one, as in "Your lead is −4".
 - If a save can't be read, the title page says so. Its text is kept under "foreman.unread" once a new
   season starts. A tab that already has the game open plays on, and saves it afresh.
 - "Start over" and "Play another season" both ask before they erase the game.
@@ -154,9 +181,9 @@ isn't asked for during the season, nor the homecoming before you're home.
 
 | In site/src | What it has |
 |-|-|
-| rules/ | Storms, dilemmas, learning and the game, with their claims. It has no vars or views |
+| rules/ | Storms, dilemmas, learning, the game and the contest, with their claims. It has no vars or views |
 | words/ | The story, Iris's remarks and her letters |
-| art/ | The SVG valley, its people and the rainbow |
+| art/ | The SVG valley, its people, the rainbow, the crises and the prizes |
 | parts/, screens/ | The views, each with its style sheet |
 | state.stet | The saved game |
 | saves/ | Games that an older version saved, for the tests |
@@ -165,3 +192,5 @@ It uses Stet's look, icons, dialog, tabs and data_table. It leaves out tree_view
 to fold and select from, since a rule should be seen whole with its yes and no branches side by
 side. Those trees are too small to need zoomable, and a wide one scrolls. It has no toasts, tooltips
 or shortcuts, since Iris's remarks stay on the page and each move is one labeled button.
+The tries are a data_table, but the two ledgers aren't, since they're a bar of figures above every
+screen, with nothing to sort or select.
