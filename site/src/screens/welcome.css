@@ -8,6 +8,9 @@
 
 h1 { font-size: clamp(2rem, 6vw, 3.25rem) }
 
+/* At this size, the button below still shows on a laptop. */
+.frame { justify-self: center; width: min(39rem, 100%) }
+
 ol {
   display: grid;
   grid-template-columns: repeat(auto-fit, minmax(13rem, 1fr));
