@@ -7,7 +7,7 @@ thinks that she understands you.
    violet and work through supper. Each answer shows in the rainbow and in the ledger. Iris, your
    deputy, grows a tree of yes-or-no questions for each dilemma in her notebook.
 2. **The lessons.** Set up pretend storms to see what she'd do, and settle up to three dilemmas in
-   them. This is your chance to show her that it was never about the goose.
+   them. This is your chance to show her that it was never about the goose, or just to tell her.
 3. **The letters.** She writes of five crises, with a crayon drawing of each rainbow. Press a
    citation to see the case, and mark whatever wasn't what you meant.
 4. **Home.** See whether you've beaten Drabb & Sons, and find out what misled her. You can go back
@@ -34,7 +34,8 @@ Chromium. The game is saved in the browser.
   these lessons" replaces your list with a try's, unless that repeats a lesson. An older save that's
   at home opens with that as Try 1, and any other with none.
 - **What the lessons did.** A letter says where she'd have given the other answer with no lessons at
-  all. The homecoming counts those decisions, and gives your lead without the lessons.
+  all. The homecoming counts those decisions, and gives your lead without the lessons. If you gave no
+  lesson, it says just that.
 - **Rehearsing.** Once there's a try, a button for each letter stages its storm, which spends no
   lesson and teaches her nothing.
 
@@ -44,6 +45,25 @@ These must always hold:
 - Every listed try has just the lead and prize that you get by leaving with its lessons. None is
   changed or lost until you agree to start over.
 - Until you've first come home, nothing on the screen gives away a storm whose letter hasn't come.
+
+## Never mind the goose
+
+- **It's a lesson.** The button spends one of your three, whatever storm is staged. It has a number
+  on your list, can't stand there twice, and is taken back like any other. It counts as a lesson in a
+  try, in "Use these lessons", in choosing the best try and in what the lessons changed.
+- **While it's on your list,** wherever it stands, she grows all three trees passing over the goose,
+  and picks among her other questions as usual. She acknowledges it, and her notebook notes it.
+- **She may still have to ask.** If two cases differ in nothing but the goose and got different
+  answers, her rules must still reproduce both. So she asks about it there, once no other question is
+  left, and says why.
+- **It isn't a case.** It's on no leaf, it isn't in "What she saw", and no letter cites it. The goose
+  stays in the pictures and the cases, and still counts toward which case is closest.
+
+These must always hold:
+
+- Taking it back leaves her rules just as if you had never said it.
+- A game or an older save without it has the rules, letters and leads that it had before there was
+  such a lesson.
 
 ## Limits
 
