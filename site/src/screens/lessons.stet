@@ -57,8 +57,8 @@ pub view Lessons(game: Game) {
     </section>
   </div>
   <Syllabus lessons={game.lessons}/>
-  <Tries game={game}/>
   <Notebook game={game} storm={@storm}/>
+  <Tries game={game}/>
 }
 
 view Rehearsals(storms: List<Storm>, edit storm: Storm) {

@@ -183,3 +183,9 @@ test "each letter's button stages the storm that the letter told of" {
     expect stage(tab) == facts and tab.texts(css(".rehearsals [aria-pressed=true]")) == [title]
   }
 }
+
+test "her notebook comes straight after the lessons, and the tries after that" {
+  tab = open_game(home_with([]))
+  play(tab, ["Go back and try other lessons"])
+  expect tab.count(css(".syllabus + .notebook + .tries")) == 1
+}
