@@ -30,8 +30,12 @@ pub view Award(game: Game) {
         }
       </p>
       <p class="influence">
-        "Your lessons changed {changed_decisions(game).with_noun("decision", "decisions")}. "
-        "Your lead without them is {with_minus(lead_without_lessons(game))}."
+        if game.lessons.is_empty() {
+          "You gave no lesson."
+        } else {
+          "Your lessons changed {changed_decisions(game).with_noun("decision", "decisions")}. "
+          "Your lead without them is {with_minus(lead_without_lessons(game))}."
+        }
       </p>
     </div>
   </section>

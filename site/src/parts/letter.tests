@@ -22,6 +22,11 @@ fn influence(tab: BrowserTab) -> Text { tab.texts(css(".influence")).join("") }
 test "with no lesson, no letter says that one changed anything" {
   tab = open_game(home_with([]))
   expect changes(tab) == ["", "", "", "", ""]
+  expect influence(tab) == "You gave no lesson."
+}
+
+test "a lesson that changes nothing is still a lesson" {
+  tab = open_game(home_with([lesson_in(2, :violet, false)]))
   expect influence(tab) == "Your lessons changed 0 decisions. Your lead without them is 4."
 }
 
