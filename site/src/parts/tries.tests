@@ -142,6 +142,19 @@ test "an older save's try that repeats a lesson is listed, and can't be used aga
   expect tab.texts(css(".taught li")) == List.filled(2, "Favor Gilding: Monday, Rent due")
 }
 
+// The page wrote this before she could be told to never mind the goose.
+const two_tries: [u8] = embed "../saves/two_tries.json"
+
+test "an older save keeps its lessons and its tries, and is saved again just as it was" {
+  saved = two_tries.utf8_lossy().trim()
+  tab = open_save(saved)
+  expect tries(tab) == three_rows[1..] and tab.texts(css(".lesson b")) == ["Lesson 1: Skimp"]
+  play(tab, [in_row("Try 2", use_them)])
+  expect tab.stored(:local, "foreman") != saved
+  play(tab, ["Take back lesson 2"])
+  expect tab.stored(:local, "foreman") == saved
+}
+
 test "the tries, the rehearsals and the scores fit a phone" {
   set_time_limit(2m)
   tab = open_game(three_tries())
