@@ -1,8 +1,8 @@
 import test_tabs { BrowserTab, css, open_tab, wait }
 import ./helpers { as_saved, drawn_tree, ledger, open_game, painted, play, remark }
 import ./rules/almanac { Almanac }
-import ./rules/game { Lesson, Move, Objection }
-import ./rules/samples { after_season, gone_on, new_game }
+import ./rules/game { Move, Objection }
+import ./rules/samples { after_season, gone_on, new_game, staged }
 import ./rules/storm { Fact, Storm }
 
 with test_tabs
@@ -112,7 +112,7 @@ test "a tab that has fallen behind files no answer under a dilemma that it didn'
 test "a tab that has fallen behind doesn't mark a decision that she no longer makes" {
   tab = open_game(gone_on(after_season(), 3))
   var retaught = after_season()
-  retaught.play(:teach(Lesson { storm: Storm { goose: true }, dilemma: :violet, answer: true }))
+  retaught.play(:teach(staged(Storm { goose: true }, :violet, true)))
   fall_behind(tab, gone_on(retaught, 3))
   expect tab.texts(css(".report-violet b")) == ["lay the violet on thick"]
   tab.click(css(".report-violet input"))
@@ -146,7 +146,7 @@ test "a new season replaces just the game that was on show when it was asked for
     each(
       Move.answer(true),
       Move.go_on,
-      Move.teach(Lesson { storm: Storm {}, dilemma: :town, answer: true }),
+      Move.teach(staged(Storm {}, :town, true)),
       Move.object(Objection { letter: 0, dilemma: :town, answer: true }, true),
       Move.rewind,
     )

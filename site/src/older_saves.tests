@@ -1,24 +1,32 @@
 // Games that were saved before a mark had an answer.
 import json
 import ./rules/dilemma { Dilemma }
-import ./rules/game { Game, Lesson, LetterNumber }
+import ./rules/game { Game, LetterNumber, Staged }
 import ./rules/record { is_shown }
 import ./rules/samples { after_season, gone_on, new_game }
 import ./state { Saved }
 
+// Every lesson was a staged one then, and didn't say so.
+fn untagged(game: Game) -> Text {
+  json.encode(game)
+    .replace(`{"staged":`, "")
+    .replace(`"answer":true}}`, `"answer":true}`)
+    .replace(`"answer":false}}`, `"answer":false}`)
+}
+
 // Reads this game as it would have been saved then, with these marks written into it.
 fn read_older_save(game: Game, marks: [(LetterNumber, Dilemma)]) -> Game? {
   written = marks.map(it => "\{\"letter\":{it.0},\"dilemma\":\"{it.1.name}\"}").join(",")
-  older = json.encode(game).replace(`"objections":[]`, "\"objections\":[{written}]")
+  older = untagged(game).replace(`"objections":[]`, "\"objections\":[{written}]")
   (try json.try_decode<Saved>("\{\"game\":{older}}")).game
 }
 
 test "an older save opens as the game that it was, with each of its marks on show" (
-  lessons: List<Lesson>,
+  lessons: List<Staged>,
   places: Set<(LetterNumber, Dilemma)>,
 ) {
   var game = after_season()
-  for lesson in lessons { game.play(:teach(lesson)) }
+  for lesson in lessons { game.play(:teach(:staged(lesson))) }
   game = gone_on(game, each(0..=6))
   var marks = List<(LetterNumber, Dilemma)>()
   for place in places {

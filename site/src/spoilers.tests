@@ -4,7 +4,8 @@ import test_tabs { css }
 import ./app
 import ./helpers { open_game }
 import ./rules/almanac { Almanac, deal }
-import ./rules/game { Game, Lesson, Move }
+import ./rules/game { Game, Move }
+import ./rules/samples { staged }
 import ./rules/storm { Fact, Storm, Weekday }
 import ./words/letters { crises }
 
@@ -36,8 +37,8 @@ test "each screen is the same whatever the storms to come, and has none of their
     if screen < 7 {
       for _ in 0..3 { moves.push(:answer(rng.chance(0.5))) }
     } else if screen == 7 {
-      moves.push(:teach(Lesson { storm: almanac.season[0], dilemma: :town, answer: false }))
-      moves.push(:teach(Lesson { storm: Storm { goose: true }, dilemma: :violet, answer: true }))
+      moves.push(:teach(staged(almanac.season[0], :town, false)))
+      moves.push(:teach(staged(Storm { goose: true }, :violet, true)))
     }
 
     come = max(screen - 7, 0)

@@ -6,6 +6,7 @@ import ../rules/influence { untaught }
 import ../rules/prize { prize_for }
 import ../rules/standings { Standing, best, standings }
 import ../state
+import ../words/story { lesson_title }
 import ./chips { with_minus }
 
 pub data Line { number: Int }
@@ -66,8 +67,13 @@ view Taught(attempt: Try, is_at_lessons: Bool) {
     } else {
       <ol>
         for at, lesson in attempt.lessons key at {
-          details = [lesson.storm.day.label] + lesson.storm.facts().map(it => it.label)
-          <li><b>{lesson.dilemma.order(lesson.answer)}</b>": {details.join(", ")}"</li>
+          <li>
+            <b>{lesson_title(lesson)}</b>
+            if lesson is :staged(staged) {
+              details = [staged.storm.day.label] + staged.storm.facts().map(it => it.label)
+              ": {details.join(", ")}"
+            }
+          </li>
         }
       </ol>
     }

@@ -1,7 +1,7 @@
 import test_tabs { BrowserTab, css, in_row, open_tab, wait }
 import ../helpers { as_saved, ledger, open_game, open_save, play }
 import ../rules/game { Game, Lesson }
-import ../rules/samples { after_close_season, gone_on, home_with, lesson_in }
+import ../rules/samples { after_close_season, gone_on, home_with, lesson_in, staged }
 import ../rules/storm { Storm, Weekday }
 
 with test_tabs
@@ -109,8 +109,8 @@ test "every try is listed, however many there are" {
   var game = home_with([])
   for day in Weekday.all {
     for letter in 1..=5 {
-      lesson = lesson_in(letter, :supper, true)
-      game = retried(game, [Lesson { ..lesson, storm: Storm { ..lesson.storm, day } }])
+      storm = Storm { ..game.almanac.vacation[letter - 1], day }
+      game = retried(game, [staged(storm, :supper, true)])
     }
   }
 
@@ -145,14 +145,13 @@ test "an older save's try that repeats a lesson is listed, and can't be used aga
 // The page wrote this before she could be told to never mind the goose.
 const two_tries: [u8] = embed "../saves/two_tries.json"
 
-test "an older save keeps its lessons and its tries, and is saved again just as it was" {
-  saved = two_tries.utf8_lossy().trim()
-  tab = open_save(saved)
+test "an older save keeps its lessons and its tries, and can be played on" {
+  tab = open_save(two_tries.utf8_lossy())
   expect tries(tab) == three_rows[1..] and tab.texts(css(".lesson b")) == ["Lesson 1: Skimp"]
   play(tab, [in_row("Try 2", use_them)])
-  expect tab.stored(:local, "foreman") != saved
-  play(tab, ["Take back lesson 2"])
-  expect tab.stored(:local, "foreman") == saved
+  tab.reload()
+  come_home(tab)
+  expect this_try(tab) == ["This is Try 2"] and tries(tab) == three_rows[1..]
 }
 
 test "the tries, the rehearsals and the scores fit a phone" {

@@ -13,7 +13,16 @@ pub type LetterNumber = Int where 0 <= it < vacation_length
 pub type Stage = season(storm: StormNumber) | lessons | vacation(newest: LetterNumber) | home
 
 // A pretend storm, in which the foreman settles one dilemma while the deputy watches.
-pub data Lesson { storm: Storm, dilemma: Dilemma, answer: Bool }
+pub data Staged { storm: Storm, dilemma: Dilemma, answer: Bool }
+
+pub type Lesson = staged(Staged)
+
+// Whether it can change her tree for this dilemma.
+pub fn Lesson.bears_on(self, dilemma: Dilemma) -> Bool {
+  match self {
+    :staged(staged) => staged.dilemma == dilemma
+  }
+}
 
 // The lessons of one vacation, in order. Its lead and its prize are worked out from them.
 pub data Try { lessons: List<Lesson> } where lessons.size <= max_lessons
@@ -70,10 +79,65 @@ pub type Game {
   claim if @stage is :season(_) { @past_tries.is_empty() }
 
 pub Game is Json {
+  version = 3
+
+  fn upgrade(take old: GameV2) -> Game {
+    claim result.almanac == old.almanac and result.stage == old.stage
+    claim result.answers == old.answers and result.objections == old.objections
+    claim are_just(result.lessons, old.lessons)
+    claim result.past_tries.size == old.past_tries.size
+    claim every at in 0..old.past_tries.size {
+      are_just(result.past_tries[at].lessons, old.past_tries[at].lessons)
+    }
+
+    Game {
+      almanac: old.almanac,
+      stage: old.stage,
+      answers: old.answers,
+      lessons: as_lessons(old.lessons),
+      objections: old.objections,
+      past_tries: old.past_tries.map(it => Try { lessons: as_lessons(it.lessons) }),
+    }
+  }
+}
+
+fn as_lessons(staged: [Staged]) -> List<Lesson> { staged.map(it => Lesson.staged(it)) }
+
+spec fn are_just(lessons: [Lesson], staged: [Staged]) -> Bool {
+  lessons.size == staged.size and every at in 0..staged.size { lessons[at] == :staged(staged[at]) }
+}
+
+// A game as it was saved when every lesson was a staged one.
+data TryV2 { lessons: List<Staged> } where lessons.size <= max_lessons
+
+type GameV2 {
+  almanac: Almanac,
+  stage: Stage = :season(0),
+  answers: List<Bool> = [],
+  lessons: List<Staged> = [],
+  objections: List<Objection> = [],
+  past_tries: List<TryV2> = [],
+}
+  claim match @stage {
+    :season(storm) =>
+      0 <= @answers.size - storm * answers_per_storm <= answers_per_storm and @lessons.is_empty()
+    else => @answers.size == season_length * answers_per_storm
+  }
+  claim @lessons.size <= max_lessons
+  // allow(slow-guard): there are only 15 places for a mark, so a long list fails by its 16th.
+  claim every later in 0..@objections.size {
+    every earlier in 0..later {
+      not @objections[earlier].shares_place_with(@objections[later])
+    }
+  }
+  claim if @stage is :season(_) { @objections.is_empty() }
+  claim if @stage is :season(_) { @past_tries.is_empty() }
+
+pub GameV2 is Json {
   version = 2
 
   // An older save's marks belong to the answers that its letters give.
-  fn upgrade(take old: GameV1) -> Game {
+  fn upgrade(take old: GameV1) -> GameV2 {
     claim result.almanac == old.almanac and result.stage == old.stage
     claim result.answers == old.answers and result.lessons == old.lessons
     claim result.objections.size == old.objections.size
@@ -86,7 +150,7 @@ pub Game is Json {
       almanac: old.almanac,
       stage: old.stage,
       answers: old.answers,
-      lessons: old.lessons,
+      lessons: as_lessons(old.lessons),
     }
 
     objections = old.objections.map(it => Objection {
@@ -95,7 +159,13 @@ pub Game is Json {
       answer: record.decision(unmarked, it.letter, it.dilemma).answer,
     })
 
-    Game { ..unmarked, objections }
+    GameV2 {
+      almanac: old.almanac,
+      stage: old.stage,
+      answers: old.answers,
+      lessons: old.lessons,
+      objections,
+    }
   }
 }
 
@@ -106,7 +176,7 @@ type GameV1 {
   almanac: Almanac,
   stage: Stage = :season(0),
   answers: List<Bool> = [],
-  lessons: List<Lesson> = [],
+  lessons: List<Staged> = [],
   objections: List<ObjectionV1> = [],
 }
   claim match @stage {

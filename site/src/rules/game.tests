@@ -1,7 +1,8 @@
-import ./samples { after_season, gone_on, new_game }
+import ./samples { after_season, gone_on, new_game, staged }
 import ./storm { Weekday }
 
-const lesson = Lesson { storm: Storm { goose: true }, dilemma: :violet, answer: true }
+const lesson = staged(Storm { goose: true }, :violet, true)
+const other_lesson = staged(Storm { goose: true }, :violet, false)
 
 expect answers_per_storm == Dilemma.all.size
 
@@ -27,7 +28,7 @@ test "only this storm's answers can be taken back" {
 
 test "there's time for three lessons, and canceling one frees its place" {
   var game = after_season()
-  offered = Weekday.all.map(day => Lesson { ..lesson, storm: Storm { day } })
+  offered = Weekday.all.map(day => staged(Storm { day }, :violet, true))
   for it in offered { game.play(:teach(it)) }
   expect game.lessons == offered[..3]
   game.play(:cancel_lesson(0))
@@ -36,17 +37,17 @@ test "there's time for three lessons, and canceling one frees its place" {
 
 test "a lesson that's on the list can't be given again, until it's taken back" {
   var game = after_season()
-  for answer in [true, true, false, true, false] { game.play(:teach(Lesson { ..lesson, answer })) }
-  expect game.lessons.map(it => it.answer) == [true, false]
+  for it in [lesson, lesson, other_lesson, lesson, other_lesson] { game.play(:teach(it)) }
+  expect game.lessons == [lesson, other_lesson]
   game.play(:cancel_lesson(0))
   game.play(:teach(lesson))
-  expect game.lessons.map(it => it.answer) == [false, true]
+  expect game.lessons == [other_lesson, lesson]
 }
 
 test "a lesson may repeat one of the season's storms" {
   game = after_season()
   expect game.answer(0, :town) == true
-  expect game.can_teach(Lesson { storm: game.almanac.season[0], dilemma: :town, answer: true })
+  expect game.can_teach(staged(game.almanac.season[0], :town, true))
 }
 
 test "a letter can't be objected to before it comes, and a rewind keeps the objections" {
@@ -82,7 +83,7 @@ fn town_marks(marks: [(LetterNumber, Bool)]) -> Text {
 }
 
 fn lessons_of(count: Size) -> Text {
-  "[{List.filled(count, `{"storm":{},"dilemma":"town","answer":true}`).join(",")}]"
+  "[{List.filled(count, `{"staged":{"storm":{},"dilemma":"town","answer":true}}`).join(",")}]"
 }
 
 test "a saved game can have a mark that's waiting, but not two in one place, nor one in the season" {
@@ -113,8 +114,6 @@ test "a lesson can't be given twice in a row, before the season ends or after le
   for _ in 0..2 { game.play(:teach(lesson)) }
   expect game.lessons.size == if game.stage == :lessons { 1 } else { 0 }
 }
-
-const other_lesson = Lesson { ..lesson, answer: false }
 
 // Leaves with just these lessons, comes home and goes back.
 fn try_out(edit game: Game, lessons: [Lesson]) {

@@ -21,9 +21,9 @@ pub fn answer_without_lessons(game: Game, letter: LetterNumber, dilemma: Dilemma
     }
 
   // No lesson is given the credit unless there was one about this dilemma.
-  claim if result is not none { game.lessons.any(it => it.dilemma == dilemma) }
+  claim if result is not none { game.lessons.any(it => it.bears_on(dilemma)) }
 
-  prove if game.lessons.all(it => it.dilemma != dilemma) {
+  prove if game.lessons.all(it => not it.bears_on(dilemma)) {
     record.cases(game, dilemma) == record.cases(untaught(game), dilemma)
   } by {
     record.same_record_same_cases(game, untaught(game), dilemma)

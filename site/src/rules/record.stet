@@ -17,7 +17,7 @@ spec fn was_witnessed(game: Game, dilemma: Dilemma, case: Case) -> Bool {
       and game.answer(case.number, dilemma) == case.answer
   }
 
-  lesson = game.lessons.get(case.number - season_length) else return false
+  some(:staged(lesson)) = game.lessons.get(case.number - season_length) else return false
   lesson.dilemma == dilemma and lesson.storm == case.storm and lesson.answer == case.answer
 }
 
@@ -38,7 +38,7 @@ pub fn find_case(game: Game, dilemma: Dilemma, number: Size) -> Case? {
     }
   }
 
-  lesson = try game.lessons.get(number - season_length)
+  some(:staged(lesson)) = game.lessons.get(number - season_length) else return none
   if lesson.dilemma != dilemma { return none }
   Case { number, storm: lesson.storm, answer: lesson.answer }
 }
@@ -173,7 +173,7 @@ pub fn is_shown(game: Game, mark: Objection) -> Bool {
 pub proof fn same_record_same_cases(a: Game, b: Game, dilemma: Dilemma) {
   require a.almanac.season == b.almanac.season and a.answers == b.answers
   require a.lessons == b.lessons
-    or (b.lessons.is_empty() and a.lessons.all(it => it.dilemma != dilemma))
+    or (b.lessons.is_empty() and a.lessons.all(it => not it.bears_on(dilemma)))
   claim cases(a, dilemma) == cases(b, dilemma)
 
   prove every number: Size {

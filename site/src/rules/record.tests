@@ -1,6 +1,6 @@
 import ./almanac { deal }
 import ./game { Lesson, Objection }
-import ./samples { after_season, gone_on, new_game, settle }
+import ./samples { after_season, gone_on, new_game, settle, staged }
 
 fn questions(game: Game, dilemma: Dilemma) -> List<Text> {
   tree = rules(game, dilemma) else return []
@@ -21,11 +21,7 @@ test "the season's coincidences become her rules" {
 
 test "a lesson mends the rule that it's about, and no other" {
   var game = after_season()
-  game.play(:teach(Lesson {
-    storm: Storm { day: :tuesday, goose: true },
-    dilemma: :violet,
-    answer: true,
-  }))
+  game.play(:teach(staged(Storm { day: :tuesday, goose: true }, :violet, true)))
 
   expect questions(game, :violet) == ["Is the inspector here?"]
   expect questions(game, :supper) == ["Is it Tuesday?"]
@@ -41,7 +37,7 @@ test "a slip that a lesson has overruled no longer shapes her rule" {
     game.play(:go_on)
   }
 
-  game.play(:teach(Lesson { storm: almanac.season[6], dilemma: :town, answer: false }))
+  game.play(:teach(staged(almanac.season[6], :town, false)))
   expect questions(game, :town) == ["Is the rent due?"]
   for letter, storm in almanac.vacation {
     expect decision(game, letter, :town).answer == storm.rent_due
@@ -102,6 +98,6 @@ test "three lessons can teach any rule that goes by one fact" (
     storm = almanac.vacation.first_where(it => guess(game, dilemma, it)?.answer != it.has(fact))
       else return
     expect game.lessons.size < 3
-    game.play(:teach(Lesson { storm, dilemma, answer: storm.has(fact) }))
+    game.play(:teach(staged(storm, dilemma, storm.has(fact))))
   }
 }

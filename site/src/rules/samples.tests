@@ -1,7 +1,7 @@
 // A game with weather that's written by hand, so that tests can work out what should happen.
 import ./almanac { Almanac, Coincidence, deal }
 import ./dilemma { Dilemma }
-import ./game { Game, Lesson }
+import ./game { Game, Lesson, Staged }
 import ./storm { Storm }
 
 // All season, the goose comes with the inspector, and the crew is tired on Tuesdays.
@@ -92,9 +92,13 @@ pub fn after_close_season() -> Game {
   game
 }
 
+pub fn staged(storm: Storm, dilemma: Dilemma, answer: Bool) -> Lesson {
+  :staged(Staged { storm, dilemma, answer })
+}
+
 // A lesson in the storm of one of that weather's letters, which are counted from 1.
 pub fn lesson_in(letter: Int, dilemma: Dilemma, answer: Bool) -> Lesson {
-  Lesson { storm: deal(6).vacation[letter - 1], dilemma, answer }
+  staged(deal(6).vacation[letter - 1], dilemma, answer)
 }
 
 pub fn home_with(lessons: [Lesson]) -> Game {

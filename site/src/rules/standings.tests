@@ -1,11 +1,11 @@
 import ./almanac { deal }
 import ./game { Lesson }
-import ./samples { after_answers, gone_on }
+import ./samples { after_answers, gone_on, staged }
 import ./storm { Storm }
 
 // Each try is given as its lead and how many lessons it had, from the first try on.
 fn best_of(results: [(Int, Size)]) -> Int? {
-  lesson = Lesson { storm: Storm {}, dilemma: :town, answer: true }
+  lesson = staged(Storm {}, :town, true)
   var listed = List<Standing>()
   for at, (ahead, lessons) in results {
     listed.insert(0, Standing {

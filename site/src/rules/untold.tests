@@ -5,9 +5,9 @@ import sha256 { sha256 }
 import ./almanac { deal, vacation_length }
 import ./contest { lead }
 import ./dilemma { Dilemma }
-import ./game { Game, Lesson }
+import ./game { Game }
 import ./record
-import ./samples { after_answers, gone_on }
+import ./samples { after_answers, gone_on, staged }
 import ./storm { Storm }
 
 // Each lesson is in one of the twelve storms, or in its twin with the goose reversed.
@@ -18,7 +18,7 @@ fn random_game(seed: Int) -> Game {
   for _ in 0..seed % 4 {
     dealt = (almanac.season + almanac.vacation)[rng.below(12)]
     storm = Storm { ..dealt, goose: rng.chance(0.5) }
-    game.play(:teach(Lesson { storm, dilemma: Dilemma.all[rng.below(3)], answer: rng.chance(0.5) }))
+    game.play(:teach(staged(storm, Dilemma.all[rng.below(3)], rng.chance(0.5))))
   }
 
   gone_on(game, 6)

@@ -1,8 +1,8 @@
 import test_tabs { css }
 import ../helpers { ledger, open_game, painted, play }
 import ../rules/almanac { Almanac }
-import ../rules/game { Game, Lesson }
-import ../rules/samples { after_season, gone_on, new_game }
+import ../rules/game { Game }
+import ../rules/samples { after_season, gone_on, new_game, staged }
 import ../rules/storm { Storm }
 
 with test_tabs
@@ -25,7 +25,7 @@ test "the homecoming counts her decisions, and follows the marks on her letters"
 
 test "it says which coincidence a lesson cured, and the lessons can be tried again" {
   var game = after_season()
-  game.play(:teach(Lesson { storm: Storm { goose: true }, dilemma: :violet, answer: true }))
+  game.play(:teach(staged(Storm { goose: true }, :violet, true)))
   tab = open_game(gone_on(game, 6))
   expect tab.texts(css(".findings dd")) == ["15", "5"]
   expect tab.texts(css(".coincidences p")) == [

@@ -7,13 +7,13 @@ import ../parts/notebook { Notebook }
 import ../parts/remark { Remark }
 import ../parts/tries { Tries }
 import ../rules/dilemma { Dilemma }
-import ../rules/game { Game, Lesson, max_lessons }
+import ../rules/game { Game, Lesson, Staged, max_lessons }
 import ../rules/record
 import ../rules/storm { Fact, Storm, Weekday }
 import ../state
 import ../words/letters { crises }
 import ../words/remarks { lesson_remark }
-import ../words/story { contest_rules }
+import ../words/story { contest_rules, lesson_title }
 
 pub view Lessons(game: Game) {
   var storm = Storm {}
@@ -90,7 +90,7 @@ view Answers(game: Game, storm: Storm, dilemma: Dilemma) {
 
   <div class="answers" role="group" aria-label={dilemma.question}>
     for at, answer in [true, false] key at {
-      lesson = Lesson { storm, dilemma, answer }
+      lesson = Lesson.staged(Staged { storm, dilemma, answer })
       <button
         class="answer"
         class.yes={answer}
@@ -110,7 +110,7 @@ view Syllabus(lessons: List<Lesson>) {
     for at in 0..max_lessons {
       if lessons.get(at) is some(lesson) {
         <div class="lesson">
-          <b>"Lesson {at + 1}: {lesson.dilemma.order(lesson.answer)}"</b>
+          <b>"Lesson {at + 1}: {lesson_title(lesson)}"</b>
           <button
             class="ghost icon small"
             aria-label="Take back lesson {at + 1}"
@@ -118,7 +118,7 @@ view Syllabus(lessons: List<Lesson>) {
           >
             <Icon name={icons.x}/>
           </button>
-          <Facts storm={lesson.storm}/>
+          if lesson is :staged(staged) { <Facts storm={staged.storm}/> }
         </div>
       } else {
         <p class="unused">"Lesson {at + 1}"</p>

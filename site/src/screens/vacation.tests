@@ -1,8 +1,8 @@
 import test_tabs { BrowserTab, css }
 import ../helpers { ledger, open_game, painted, play }
 import ../rules/dilemma { Dilemma }
-import ../rules/game { Lesson, StormNumber }
-import ../rules/samples { after_season, gone_on, new_game }
+import ../rules/game { StormNumber }
+import ../rules/samples { after_season, gone_on, new_game, staged }
 
 with test_tabs
 
@@ -70,7 +70,7 @@ test "she doesn't write that you always do what you once didn't" {
     game.play(:go_on)
   }
 
-  game.play(:teach(Lesson { storm: game.almanac.season[0], dilemma: :town, answer: true }))
+  game.play(:teach(staged(game.almanac.season[0], :town, true)))
   tab = open_game(gone_on(game, 1))
   expect tab.texts(css(".overruled s")) == ["Storm 1"]
   expect tab.has_text(css(".report-violet"), "As you always do, I told the crew to skimp")
@@ -100,7 +100,7 @@ test "she writes that you always do something just if she never saw you do other
   for (number, dilemma, is_put_right) in slips {
     if not is_put_right { continue }
     storm = game.almanac.season[number]
-    game.play(:teach(Lesson { storm, dilemma, answer: answers[Int(dilemma)] }))
+    game.play(:teach(staged(storm, dilemma, answers[Int(dilemma)])))
   }
 
   tab = open_game(gone_on(game, 1))

@@ -20,7 +20,7 @@ pub fn season_remark(game: Game, number: StormNumber) -> Text {
 
 // Before the first lesson, she lets slip a rule that could do with one.
 pub fn lesson_remark(game: Game) -> Text {
-  if game.lessons.last() is some(lesson) {
+  if game.lessons.last() is some(:staged(lesson)) {
     return reaction(lesson.dilemma, record.cases(game, lesson.dilemma))
   }
 

@@ -1,6 +1,7 @@
 // What the storms are called, how each dilemma is put, and what comes of each answer.
 import ../rules/almanac { season_length }
 import ../rules/dilemma { Dilemma }
+import ../rules/game { Lesson }
 import ../rules/storm { Storm }
 
 pub const contest_rules = "Your rival is Drabb & Sons, and a firm’s score is its lowest account. "
@@ -20,6 +21,12 @@ expect storm_names.size == season_length
 
 pub fn case_name(number: Int) -> Text {
   if number < season_length { "Storm {number + 1}" } else { "Lesson {number - season_length + 1}" }
+}
+
+pub fn lesson_title(lesson: Lesson) -> Text {
+  match lesson {
+    :staged(staged) => staged.dilemma.order(staged.answer)
+  }
 }
 
 // What the foreman is told before deciding.
