@@ -15,17 +15,21 @@ pub type Stage = season(storm: StormNumber) | lessons | vacation(newest: LetterN
 // A pretend storm, in which the foreman settles one dilemma while the deputy watches.
 pub data Staged { storm: Storm, dilemma: Dilemma, answer: Bool }
 
-pub type Lesson = staged(Staged)
+pub type Lesson = staged(Staged) | never_mind_the_goose
 
 // Whether it can change her tree for this dilemma.
 pub fn Lesson.bears_on(self, dilemma: Dilemma) -> Bool {
   match self {
     :staged(staged) => staged.dilemma == dilemma
+    :never_mind_the_goose => true
   }
 }
 
+fn times_told(lessons: [Lesson]) -> Int { lessons.count(it => it == :never_mind_the_goose) }
+
 // The lessons of one vacation, in order. Its lead and its prize are worked out from them.
-pub data Try { lessons: List<Lesson> } where lessons.size <= max_lessons
+pub data Try { lessons: List<Lesson> }
+  where lessons.size <= max_lessons and times_told(lessons) <= 1
 
 // Only a try from an older save can.
 pub fn Try.repeats_a_lesson(self) -> Bool {
@@ -68,6 +72,7 @@ pub type Game {
     else => @answers.size == season_length * answers_per_storm
   }
   claim @lessons.size <= max_lessons
+  claim times_told(@lessons) <= 1
   // Each dilemma in a letter has one mark at most, and a new season has none.
   // allow(slow-guard): there are only 15 places for a mark, so a long list fails by its 16th.
   claim every later in 0..@objections.size {
@@ -219,6 +224,9 @@ pub fn Game.can_teach(self, lesson: Lesson) -> Bool {
   @stage == :lessons and @lessons.size < max_lessons and not @lessons.has(lesson)
 }
 
+// She has been told to never mind the goose. Where that stands on the list makes no difference.
+pub fn Game.avoids_goose(self) -> Bool { @lessons.has(:never_mind_the_goose) }
+
 // Every try, from the first. A game that's at home is one of them, even if it was saved before
 // there were tries.
 pub fn Game.tries(self) -> List<Try> {
@@ -291,7 +299,7 @@ pub fn Game.play(edit self, move: Move) {
   }
 
   // No move puts a lesson on the list twice. This isn't a claim on Game, since an older save may
-  // have one twice already.
+  // have a staged one twice already.
   claim every lesson: Lesson {
     @lessons.count(it => it == lesson) <= max(1, (old @lessons).count(it => it == lesson))
   }

@@ -155,3 +155,19 @@ test "a saved game can't have a try of four lessons, or one during the season" {
   expect not is_believed(after_season(), "past_tries", "[\{\"lessons\":{lessons_of(4)}}]")
   expect not is_believed(new_game(), "past_tries", "[\{\"lessons\":[]}]")
 }
+
+test "telling her takes a lesson's place, and can be done just once" {
+  var game = after_season()
+  for it in [lesson, :never_mind_the_goose, :never_mind_the_goose] { game.play(:teach(it)) }
+  expect game.lessons == [lesson, :never_mind_the_goose] and game.avoids_goose()
+  game.play(:cancel_lesson(1))
+  for it in [other_lesson, staged(Storm {}, :town, true)] { game.play(:teach(it)) }
+  expect not game.can_teach(:never_mind_the_goose) and not game.avoids_goose()
+}
+
+test "a saved game can't have her told twice, on its list or in a try" {
+  times = each(1, 2)
+  told = "[{List.filled(times, `"never_mind_the_goose"`).join(",")}]"
+  expect is_believed(after_season(), "lessons", told) == (times == 1)
+  expect is_believed(after_season(), "past_tries", "[\{\"lessons\":{told}}]") == (times == 1)
+}

@@ -20,7 +20,7 @@ pub fn answer_without_lessons(game: Game, letter: LetterNumber, dilemma: Dilemma
       none => plain.verdict(storm).answer == tree.verdict(storm).answer
     }
 
-  // No lesson is given the credit unless there was one about this dilemma.
+  // No lesson is given the credit unless one was about this dilemma, or about the goose.
   claim if result is not none { game.lessons.any(it => it.bears_on(dilemma)) }
 
   prove if game.lessons.all(it => not it.bears_on(dilemma)) {

@@ -1,4 +1,5 @@
-// How the deputy learns. Her choice of questions is a matter of taste, and no claim rests on it.
+// How the deputy learns. Her choice of questions is a matter of taste, except that she can be told
+// to pass over the goose.
 import ./storm { Question, Storm, all_questions }
 import ./tree { Case, Tree, Verdict }
 
@@ -44,7 +45,7 @@ spec fn question_count(tree: Tree) -> Int {
   1 + question_count(yes) + question_count(no)
 }
 
-pub fn learn(cases: [Case]) -> Tree {
+pub fn learn(cases: [Case], avoids_goose: Bool) -> Tree {
   proved require not cases.is_empty()
   claim every case in cases {
     result.verdict(case.storm).answer == case.answer or is_overruled(case, cases)
@@ -61,22 +62,23 @@ pub fn learn(cases: [Case]) -> Tree {
   claim question_count(result) < cases.size
   claim terminates
 
-  grow(still_standing(cases))
+  grow(still_standing(cases), avoids_goose)
 }
 
 // A case that's struck out has no say: she'd have grown the same tree without it.
-pub proof fn overruled_cases_change_nothing(cases: [Case], standing: [Case]) {
+pub proof fn overruled_cases_change_nothing(cases: [Case], standing: [Case], avoids_goose: Bool) {
   require not cases.is_empty() and not standing.is_empty()
-  require standing == cases.filter(case => learn(cases).verdict(case.storm).answer == case.answer)
-  claim learn(standing) == learn(cases)
+  require standing
+    == cases.filter(case => learn(cases, avoids_goose).verdict(case.storm).answer == case.answer)
+  claim learn(standing, avoids_goose) == learn(cases, avoids_goose)
 
   prove every case in cases {
-    learn(cases).verdict(case.storm).answer == last_word(cases, case.storm)
+    learn(cases, avoids_goose).verdict(case.storm).answer == last_word(cases, case.storm)
   }
 
   filter_same(
     cases,
-    case => learn(cases).verdict(case.storm).answer == case.answer,
+    case => learn(cases, avoids_goose).verdict(case.storm).answer == case.answer,
     case => case.answer == last_word(cases, case.storm),
   )
   prove standing == still_standing(cases)
@@ -100,7 +102,7 @@ spec fn agree(cases: [Case]) -> Bool {
   }
 }
 
-fn grow(cases: [Case]) -> Tree {
+fn grow(cases: [Case], avoids_goose: Bool) -> Tree {
   proved require not cases.is_empty() and agree(cases)
   claim every case in cases {
     verdict = result.verdict(case.storm)
@@ -114,16 +116,19 @@ fn grow(cases: [Case]) -> Tree {
 
   answer = cases[0].answer
   if cases.all(case => case.answer == answer) { return :leaf(Verdict { answer, cases }) }
-  question = best_question(cases) else panic("storms that got different answers differ")
+  question =
+    best_question(cases, avoids_goose) else panic("storms that got different answers differ")
   yes = cases.filter(case => case.storm.answers(question))
   no = cases.filter(case => not case.storm.answers(question))
   prove yes.size + no.size == cases.size
-  :fork(question, grow(yes), grow(no))
+  :fork(question, grow(yes, avoids_goose), grow(no, avoids_goose))
 }
 
 // She picks the question that sorts the answers most cleanly. When several do equally well, she
-// has no way to know which one mattered, and it's the goose that catches her eye.
-fn best_question(cases: [Case]) -> Question? {
+// has no way to know which one mattered, and it's the goose that catches her eye. If she avoids
+// the goose, it comes last of all. It can't be left out, since it may be all that tells two cases
+// apart, and her rules have to reproduce both.
+fn best_question(cases: [Case], avoids_goose: Bool) -> Question? {
   claim match result {
     some(question) => divides(question, cases)
     none => every a in cases {
@@ -132,7 +137,10 @@ fn best_question(cases: [Case]) -> Question? {
   }
 
   useful = all_questions().filter(question => divides(question, cases))
-  useful.min_by(question => (muddle_after(question, cases), not question.is_trivia()))
+  useful.min_by(question => {
+    is_passed_over = avoids_goose and question == :has(:goose)
+    (is_passed_over, muddle_after(question, cases), not question.is_trivia())
+  })
 }
 
 fn divides(question: Question, cases: [Case]) -> Bool {

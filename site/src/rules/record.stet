@@ -90,7 +90,7 @@ pub fn case_numbers(game: Game) -> List<Size> {
 
 // The tree that her notebook shows for a dilemma. There's none until she has seen it settled.
 pub fn rules(game: Game, dilemma: Dilemma) -> Tree? {
-  claim if result is some(tree) { tree == learn(cases(game, dilemma)) }
+  claim if result is some(tree) { tree == learn(cases(game, dilemma), game.avoids_goose()) }
   claim every case: Case {
     if was_witnessed(game, dilemma, case) {
       result is some(tree)
@@ -107,7 +107,7 @@ pub fn rules(game: Game, dilemma: Dilemma) -> Tree? {
   }
 
   seen = cases(game, dilemma)
-  if seen.is_empty() { none } else { learn(seen) }
+  if seen.is_empty() { none } else { learn(seen, game.avoids_goose()) }
 }
 
 // What she would do in any storm, going by what she has seen so far.
@@ -118,7 +118,7 @@ pub fn guess(game: Game, dilemma: Dilemma, storm: Storm) -> Decision? {
   }
 
   seen = cases(game, dilemma)
-  if seen.is_empty() { none } else { decide(seen, storm) }
+  if seen.is_empty() { none } else { decide(seen, game.avoids_goose(), storm) }
 }
 
 // What she did on her own, as one of her letters tells it.
@@ -146,7 +146,7 @@ pub fn decision(game: Game, letter: LetterNumber, dilemma: Dilemma) -> Decision 
   claim terminates
   claim never panics except ["deep recursion"]
 
-  decide(cases(game, dilemma), game.almanac.vacation[letter])
+  decide(cases(game, dilemma), game.avoids_goose(), game.almanac.vacation[letter])
 }
 
 // Whether this mark is on one of this try's letters. A mark on her other answer waits for that

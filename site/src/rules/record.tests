@@ -1,6 +1,6 @@
 import ./almanac { deal }
-import ./game { Lesson, Objection }
-import ./samples { after_season, gone_on, new_game, settle, staged }
+import ./game { Lesson, Objection, Staged }
+import ./samples { after_answers, after_season, gone_on, new_game, settle, staged }
 
 fn questions(game: Game, dilemma: Dilemma) -> List<Text> {
   tree = rules(game, dilemma) else return []
@@ -100,4 +100,27 @@ test "three lessons can teach any rule that goes by one fact" (
     expect game.lessons.size < 3
     game.play(:teach(staged(storm, dilemma, storm.has(fact))))
   }
+}
+
+test "telling her adds no case, counts wherever it stands, and leaves no trace once taken back" (
+  seed: Int,
+  answers: [Bool; 21],
+  others: [Staged; 2],
+) {
+  var never_told = after_answers(deal(seed), answers)
+  var told = copy never_told
+  for it in others { never_told.play(:teach(:staged(it))) }
+  at = min(each(0..=2), never_told.lessons.size)
+  for it in never_told.lessons[..at] + [:never_mind_the_goose] + never_told.lessons[at..] {
+    told.play(:teach(it))
+  }
+
+  var told_last = copy never_told
+  told_last.play(:teach(:never_mind_the_goose))
+  expect case_numbers(told)
+    == case_numbers(never_told).map(it => if it < 7 + at { it } else { it + 1 })
+  for it in Dilemma.all { expect questions(told, it) == questions(told_last, it) }
+
+  told.play(:cancel_lesson(at))
+  for it in Dilemma.all { expect rules(told, it) == rules(never_told, it) }
 }

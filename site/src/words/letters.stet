@@ -106,8 +106,8 @@ test "a second thought has the last word of the button for that answer" {
 
 test "nobody complains of a difference that's on her side" {
   watched = Storm { inspector: true }
-  skimped = decide([Case { number: 0, storm: Storm {}, answer: true }], watched)
-  lavished = decide([Case { number: 0, storm: Storm {}, answer: false }], watched)
+  skimped = decide([Case { number: 0, storm: Storm {}, answer: true }], false, watched)
+  lavished = decide([Case { number: 0, storm: Storm {}, answer: false }], false, watched)
   expect misgiving(:violet, watched, skimped) is not none
   expect misgiving(:violet, watched, lavished) is none
 }
@@ -120,5 +120,5 @@ test "a complaint is about a difference that makes her answer cost more or gain 
   now = dilemma.entries(storm, cited.answer)
   then = dilemma.entries(cited.storm, cited.answer)
   is_worse = now[0].amount < then[0].amount or now[1].amount < then[1].amount
-  expect (misgiving(dilemma, storm, decide([cited], storm)) is not none) == is_worse
+  expect (misgiving(dilemma, storm, decide([cited], false, storm)) is not none) == is_worse
 }

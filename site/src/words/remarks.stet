@@ -9,7 +9,7 @@ import ./story { case_name }
 
 pub fn season_remark(game: Game, number: StormNumber) -> Text {
   if Dilemma.all.last_where(it => game.answer(number, it) is not none) is some(settled) {
-    return reaction(settled, record.cases(game, settled))
+    return reaction(settled, record.cases(game, settled), game.avoids_goose())
   }
 
   match record.guess(game, :town, game.almanac.season[number]) {
@@ -21,7 +21,7 @@ pub fn season_remark(game: Game, number: StormNumber) -> Text {
 // Before the first lesson, she lets slip a rule that could do with one.
 pub fn lesson_remark(game: Game) -> Text {
   if game.lessons.last() is some(:staged(lesson)) {
-    return reaction(lesson.dilemma, record.cases(game, lesson.dilemma))
+    return reaction(lesson.dilemma, record.cases(game, lesson.dilemma), game.avoids_goose())
   }
 
   for dilemma in Dilemma.all {
@@ -34,7 +34,7 @@ pub fn lesson_remark(game: Game) -> Text {
 }
 
 // What she makes of the last of these cases, given those before it.
-pub fn reaction(dilemma: Dilemma, cases: [Case]) -> Text {
+pub fn reaction(dilemma: Dilemma, cases: [Case], avoids_goose: Bool) -> Text {
   latest = cases.last() else panic("there's no case to react to")
   earlier = cases[..cases.size - 1]
   chosen = deed(dilemma, latest.answer)
@@ -42,7 +42,7 @@ pub fn reaction(dilemma: Dilemma, cases: [Case]) -> Text {
     return "So we always {chosen}. This job is easier than I thought!"
   }
 
-  if decide(earlier, latest.storm).answer == latest.answer {
+  if decide(earlier, avoids_goose, latest.storm).answer == latest.answer {
     return "I knew you’d {chosen}. {boasts[(latest.number + Int(dilemma) * 2) % boasts.size]}"
   }
 
@@ -50,7 +50,8 @@ pub fn reaction(dilemma: Dilemma, cases: [Case]) -> Text {
     return "But {case_name(twin.number)} was just the same, and you did the opposite! I’ll go by the latest."
   }
 
-  "Oh! I didn’t think you’d {chosen}. It must be because {reasons(decide(cases, latest.storm).path)}."
+  because = reasons(decide(cases, avoids_goose, latest.storm).path)
+  "Oh! I didn’t think you’d {chosen}. It must be because {because}."
 }
 
 const boasts: List<Text> = [

@@ -82,16 +82,17 @@ test "she foretells the answer for the storm that's on the screen" {
 
 test "the case that she says you contradicted is one that had the other answer" {
   cases = List.filled_by(3, number => Case { number, storm: Storm {}, answer: number != 1 })
-  expect reaction(:town, cases).starts_with("But Storm 2 was just the same")
+  expect reaction(:town, cases, false).starts_with("But Storm 2 was just the same")
 }
 
 test "she has a remark on any case, and says \"always\" only of the first" (
   dilemma: Dilemma,
   first: (Storm, Bool),
   later: List<(Storm, Bool)>,
+  avoids_goose: Bool,
 ) {
   seen = [first] + later
   cases =
     List.filled_by(seen.size, at => Case { number: at, storm: seen[at].0, answer: seen[at].1 })
-  expect reaction(dilemma, cases).contains("always") == later.is_empty()
+  expect reaction(dilemma, cases, avoids_goose).contains("always") == later.is_empty()
 }

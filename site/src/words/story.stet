@@ -26,6 +26,7 @@ pub fn case_name(number: Int) -> Text {
 pub fn lesson_title(lesson: Lesson) -> Text {
   match lesson {
     :staged(staged) => staged.dilemma.order(staged.answer)
+    :never_mind_the_goose => "Never mind the goose"
   }
 }
 
