@@ -18,6 +18,7 @@ header p, .blank { color: var(--faint-ink); font-size: 0.88rem }
 
 .panel { margin: 0; padding: 0 }
 .rules { display: flex; flex-wrap: wrap; gap: 1rem 0.75rem }
+.told { flex-basis: 100%; color: var(--blue-ink); font-style: italic }
 .rule { flex: 1 1 auto; min-width: min(16rem, 100%); max-width: 100%; text-align: center }
 h3 { margin-bottom: 0.25rem; font-size: 1.05rem }
 .tree { padding: 4px; overflow-x: auto }

@@ -4,6 +4,7 @@ import ../rules/dilemma { Dilemma }
 import ../rules/game { Game }
 import ../rules/record
 import ../rules/storm { Storm }
+import ../words/remarks { goose_note }
 import ../words/story { case_name }
 import ./logbook { Logbook }
 import ./rule_tree { Branch }
@@ -41,6 +42,7 @@ pub view Notebook(game: Game, storm: Storm?) {
     <tabs.Panel id="notebook" class="panel">
       match @part {
         :rules => <div class="rules">
+          if goose_note(game) is some(words) { <p class="told">{words}</p> }
           for dilemma in Dilemma.all { <Rule game={game} dilemma={dilemma} storm={storm}/> }
         </div>
         :cases => <Logbook game={game}/>

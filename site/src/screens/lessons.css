@@ -56,6 +56,8 @@ small {
   line-height: 1.15;
 }
 
+.telling { display: flex; flex-wrap: wrap; align-items: center; justify-content: space-between; gap: 0.3rem }
+
 .syllabus {
   display: grid;
   grid-template-columns: repeat(3, minmax(0, 1fr)) auto;
@@ -77,6 +79,7 @@ small {
   box-shadow: var(--lift);
 }
 
+.lesson b { padding-right: 1.4rem }
 .lesson button { position: absolute; top: 0.1rem; right: 0.1rem }
 
 .unused {

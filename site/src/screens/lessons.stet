@@ -54,6 +54,15 @@ pub view Lessons(game: Game) {
       for dilemma in Dilemma.all {
         <Answers game={game} storm={@storm} dilemma={dilemma}/>
       }
+      <div class="telling">
+        <span>"Or spend one on just telling her:"</span>
+        <button
+          disabled={not game.can_teach(:never_mind_the_goose)}
+          on.click={state.play(:teach(:never_mind_the_goose))}
+        >
+          <FactIcon fact={:goose}/>{lesson_title(:never_mind_the_goose)}
+        </button>
+      </div>
     </section>
   </div>
   <Syllabus lessons={game.lessons}/>

@@ -3,6 +3,7 @@ import ../rules/deputy { decide }
 import ../rules/dilemma { Dilemma }
 import ../rules/game { Game, StormNumber }
 import ../rules/record
+import ../rules/review { is_asked }
 import ../rules/storm { Fact }
 import ../rules/tree { Case, Step }
 import ./story { case_name }
@@ -24,6 +25,14 @@ pub fn lesson_remark(game: Game) -> Text {
     return reaction(lesson.dilemma, record.cases(game, lesson.dilemma), game.avoids_goose())
   }
 
+  if game.lessons.last() == :never_mind_the_goose {
+    return if is_asked(game, :has(:goose)) {
+      "Never mind the goose? I’ll try, but you once changed your answer when only the goose had changed!"
+    } else {
+      "Never mind the goose? Very well. I won’t give it a thought, however it looks at me."
+    }
+  }
+
   for dilemma in Dilemma.all {
     tree = record.rules(game, dilemma) else continue
     trivia = tree.questions().first_where(it => it.is_trivia()) else continue
@@ -31,6 +40,14 @@ pub fn lesson_remark(game: Game) -> Text {
   }
 
   "Go and pack! I’m almost sure that I understand everything."
+}
+
+// What she writes above her rules, once she has been told.
+pub fn goose_note(game: Game) -> Text? {
+  if not game.avoids_goose() { return none }
+  note = "I’ve been told to never mind the goose."
+  if not is_asked(game, :has(:goose)) { return note }
+  "{note} I ask about it only where nothing else tells two cases apart."
 }
 
 // What she makes of the last of these cases, given those before it.
