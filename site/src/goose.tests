@@ -1,16 +1,20 @@
 // Tells her to never mind the goose, on the page.
-import test_tabs { BrowserTab, css }
+import test_tabs { BrowserTab, css, in_row }
 import ./app
-import ./helpers { drawn_tree, ledger, open_game, play, remark }
+import ./helpers {
+  as_saved, best_try, changes, come_home, drawn_tree, influence, ledger, open_game, open_save, play,
+  remark, tries,
+}
 import ./rules/almanac { deal }
 import ./rules/dilemma { Dilemma }
 import ./rules/game { Game }
-import ./rules/samples { after_close_season, staged }
+import ./rules/samples { after_answers, after_close_season, home_with, lesson_in, staged }
 import ./rules/storm { Storm }
 
 with test_tabs
 
 const tell_her = css(".telling button", text: "Never mind the goose")
+const go_back = "Go back and try other lessons"
 const told = "I’ve been told to never mind the goose."
 
 // She asks about the goose for the town and for supper.
@@ -98,4 +102,113 @@ test "where only the goose tells two cases apart, she still asks about it, and s
   expect tab.count(css(".overruled")) == 0 and remark(tab).ends_with("only the goose had changed!")
   expect tab.texts(css(".told"))
     == ["{told} I ask about it only where nothing else tells two cases apart."]
+}
+
+test "it counts as a lesson in a try, and outlasts a reload and going back" {
+  set_time_limit(3m)
+  tab = open_game(after_goose_season())
+  before = trees(tab)
+  play(tab, [tell_her, "Take back lesson 1"])
+  come_home(tab)
+  expect ledger(tab) == ["23", "22", "11"] and tries(tab) == ["Try 1, 1, Bronze Brush"]
+  expect influence(tab) == "You gave no lesson."
+
+  play(tab, [go_back, tell_her])
+  tab.reload()
+  come_home(tab)
+  both: List<Text> = ["Try 2, 9, Golden Brush", "Try 1, 1, Bronze Brush"]
+  expect ledger(tab) == ["19", "22", "23"] and tries(tab) == both and best_try(tab) == ["Try 2"]
+  expect tab.texts(css(".taught li")) == ["Never mind the goose"]
+  expect influence(tab) == "Your lessons changed 6 decisions. Your lead without them is 1."
+  expect changes(tab) == ["", "town supper", "supper", "supper", "town supper"]
+  tab.click("Letter 3")
+  expect tab.has_text(
+    css(".report-supper p"),
+    "Seeing that the crew wasn’t tired, I chose to work through supper, as you did in Storm 2.",
+  )
+  expect tab.texts(css(".report-supper .second-thought"))
+    == ["Without your lessons, I’d have stopped for soup."]
+
+  play(tab, [go_back])
+  expect list(tab) == ["Lesson 1: Never mind the goose"]
+  play(tab, [in_row("Try 1", "Use these lessons")])
+  expect list(tab) == [] and trees(tab) == before
+  play(tab, [in_row("Try 2", "Use these lessons")])
+  come_home(tab)
+  expect tab.is_visible("This is Try 2") and tries(tab) == both
+}
+
+test "it changes nothing if no tree asked about the goose, and a try without it is then better" {
+  set_time_limit(2m)
+  tab = open_game(after_close_season())
+  before = trees(tab)
+  play(tab, [tell_her])
+  expect trees(tab) == before
+  come_home(tab)
+  expect influence(tab) == "Your lessons changed 0 decisions. Your lead without them is 4."
+  play(tab, [go_back, "Take back lesson 1"])
+  come_home(tab)
+  expect tries(tab) == ["Try 2, 4, Silver Brush", "Try 1, 4, Silver Brush"]
+  expect best_try(tab) == ["Try 2"]
+}
+
+test "it leaves room for two other lessons, and three others leave none for it" {
+  set_time_limit(2m)
+  tab = open_game(home_with([
+    :never_mind_the_goose, lesson_in(2, :violet, true), lesson_in(4, :violet, true),
+  ]))
+  expect tries(tab) == ["Try 1, 3, Bronze Brush"]
+  play(tab, [go_back, "Take back lesson 1", "Take back lesson 1", "Take back lesson 1"])
+  tab.click("The Turnip Hail")
+  for order in ["Skimp", "Keep working"] { teach(tab, order) }
+  tab.click("The Ladder Lifter")
+  expect not tab.is_disabled(tell_her)
+  teach(tab, "Stop for soup")
+  expect tab.is_disabled(tell_her)
+  come_home(tab)
+  expect tries(tab) == ["Try 2, 7, Silver Brush", "Try 1, 3, Bronze Brush"]
+}
+
+test "it wins nothing for a foreman who copies Drabb, and a new season starts without it" {
+  set_time_limit(2m)
+  tab = open_game(after_answers(deal(6), [true, false, false]))
+  play(tab, [tell_her])
+  come_home(tab)
+  expect tries(tab) == ["Try 1, 0, No prize"] and tab.texts(css(".told")) == [told]
+  play(tab, ["Play another season", "Start a new season"])
+  expect tab.is_visible("Storm 1 of 7") and tab.count(css(".told")) == 0
+}
+
+const repeated_lesson: [u8] = embed "saves/repeated_lesson.json"
+
+test "an older save that has a lesson twice can have it as the third" {
+  tab = open_save(repeated_lesson.utf8_lossy())
+  play(tab, [tell_her])
+  expect list(tab).last() == "Lesson 3: Never mind the goose"
+  expect tab.texts(css(".rule-supper .question")) == ["Is there a wedding?"]
+  come_home(tab)
+  expect ledger(tab) == ["29", "14", "5"] and tab.texts(css(".findings dd"))[1] == "0"
+  expect influence(tab).starts_with("Your lessons changed 8 decisions.")
+}
+
+test "a tab that has missed another's telling her doesn't spend a second lesson on it" {
+  tab = open_game(after_goose_season())
+  var ahead = after_goose_season()
+  ahead.play(:teach(:never_mind_the_goose))
+  tab.store(:local, "foreman", as_saved(ahead), is_heard: false)
+  play(tab, [tell_her])
+  expect list(tab) == ["Lesson 1: Never mind the goose"]
+  expect tab.stored(:local, "foreman") == as_saved(ahead)
+}
+
+test "the button, her note and the try fit a phone" {
+  set_time_limit(2m)
+  twins = [true, false].map(goose => staged(Storm { goose }, :violet, goose))
+  tab = open_game(home_with(twins + [:never_mind_the_goose]))
+  tab.resize(320, 700)
+  expect not tab.overflows_horizontally(css("html"))
+  play(tab, [go_back])
+  for part in ["html", ".telling", ".telling button", ".told", ".tries .scroller"] {
+    expect not tab.overflows_horizontally(css(part))
+  }
 }

@@ -53,3 +53,28 @@ fn drawn_branch(tab: BrowserTab, branch: Str) -> Text {
 
   "{tab.texts(css("{branch} b"))[0]}:{tab.texts(css("{branch} .case")).join(",")}"
 }
+
+pub fn come_home(tab: BrowserTab) {
+  for _ in 0..6 { play(tab, [css("main .primary")]) }
+}
+
+// Each row, as in "Try 2, 8, Golden Brush".
+pub fn tries(tab: BrowserTab) -> List<Text> {
+  tab.texts(css(".tries .try, .tries .lead, .tries .prize")).chunks(3).map(row => row.join(", "))
+}
+
+pub fn best_try(tab: BrowserTab) -> List<Text> { tab.texts(css(".tries tr:has(.best) .try")) }
+
+// For each letter, the dilemmas that it says a lesson changed, as in "town violet".
+pub fn changes(tab: BrowserTab) -> List<Text> {
+  var found = List<Text>()
+  for letter in 1..=5 {
+    tab.click("Letter {letter}")
+    changed = Dilemma.all.filter(it => tab.count(css(".report-{it.name} .second-thought")) == 1)
+    found.push(changed.map(it => it.name).join(" "))
+  }
+
+  found
+}
+
+pub fn influence(tab: BrowserTab) -> Text { tab.texts(css(".influence")).join("") }

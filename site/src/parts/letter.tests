@@ -1,23 +1,8 @@
-import test_tabs { BrowserTab, css }
-import ../helpers { open_game, open_save, play }
-import ../rules/dilemma { Dilemma }
+import test_tabs { css }
+import ../helpers { changes, influence, open_game, open_save, play }
 import ../rules/samples { after_close_season, gone_on, home_with, lesson_in }
 
 with test_tabs
-
-// For each letter, the dilemmas that it says a lesson changed, as in "town violet".
-fn changes(tab: BrowserTab) -> List<Text> {
-  var found = List<Text>()
-  for letter in 1..=5 {
-    tab.click("Letter {letter}")
-    changed = Dilemma.all.filter(it => tab.count(css(".report-{it.name} .second-thought")) == 1)
-    found.push(changed.map(it => it.name).join(" "))
-  }
-
-  found
-}
-
-fn influence(tab: BrowserTab) -> Text { tab.texts(css(".influence")).join("") }
 
 test "with no lesson, no letter says that one changed anything" {
   tab = open_game(home_with([]))

@@ -1,5 +1,5 @@
 import test_tabs { BrowserTab, css, in_row, open_tab, wait }
-import ../helpers { as_saved, ledger, open_game, open_save, play }
+import ../helpers { as_saved, best_try, come_home, ledger, open_game, open_save, play, tries }
 import ../rules/game { Game, Lesson }
 import ../rules/samples { after_close_season, gone_on, home_with, lesson_in, staged }
 import ../rules/storm { Storm, Weekday }
@@ -9,18 +9,7 @@ with test_tabs
 const go_back = "Go back and try other lessons"
 const use_them = "Use these lessons"
 
-// Each row, as in "Try 2, 8, Golden Brush".
-fn tries(tab: BrowserTab) -> List<Text> {
-  tab.texts(css(".tries .try, .tries .lead, .tries .prize")).chunks(3).map(row => row.join(", "))
-}
-
-fn best_try(tab: BrowserTab) -> List<Text> { tab.texts(css(".tries tr:has(.best) .try")) }
-
 fn this_try(tab: BrowserTab) -> List<Text> { tab.texts(css(".award .eyebrow")) }
-
-fn come_home(tab: BrowserTab) {
-  for _ in 0..6 { play(tab, [css("main .primary")]) }
-}
 
 // Goes back, and comes home again with just these lessons.
 fn retried(take game: Game, lessons: [Lesson]) -> Game {
