@@ -78,10 +78,15 @@ pub spec fn keeps_to(game: Game, habit: Habit) -> Bool {
   }
 }
 
-// The same three answers in every storm, with no lessons, never win a prize on dealt weather.
+pub spec fn stages_nothing(game: Game) -> Bool {
+  game.lessons.all(it => it == :never_mind_the_goose)
+}
+
+// The same three answers in every storm, with no lessons, never win a prize on dealt weather. Nor
+// does it help to tell her to never mind the goose.
 pub proof fn no_habit_wins(seed: Int, game: Game, habit: Habit) {
   require game.almanac == deal(seed) and game.stage == :home
-  require keeps_to(game, habit) and game.lessons.is_empty()
+  require keeps_to(game, habit) and stages_nothing(game)
   claim prize_for(lead(game)) is none
 
   prove every dilemma: Dilemma { record.rules(game, dilemma) is not none } by {
@@ -121,7 +126,7 @@ spec fn habit_gain(habit: Habit, storms: [Storm], account: Account) -> Int {
 }
 
 proof fn for_habit(game: Game, habit: Habit, account: Account) {
-  require keeps_to(game, habit) and game.lessons.is_empty()
+  require keeps_to(game, habit) and stages_nothing(game)
   require every dilemma: Dilemma { record.rules(game, dilemma) is not none }
   claim season_gain(game, season_length, account) == habit_gain(habit, game.almanac.season, account)
   claim drabbs_season(game, season_length, account)
@@ -146,7 +151,7 @@ proof fn season_of_habit(game: Game, habit: Habit, storms: Size, account: Accoun
 }
 
 proof fn vacation_of_habit(game: Game, habit: Habit, letters: Size, account: Account) {
-  require keeps_to(game, habit) and game.lessons.is_empty()
+  require keeps_to(game, habit) and stages_nothing(game)
   require every dilemma: Dilemma { record.rules(game, dilemma) is not none }
   require letters <= vacation_length
   claim vacation_gain(game, letters, account)
@@ -170,7 +175,7 @@ proof fn she_copies(
   answer: Bool,
   account: Account,
 ) {
-  require game.lessons.is_empty()
+  require stages_nothing(game)
     and every number: StormNumber { game.answer(number, dilemma) == answer }
   require record.rules(game, dilemma) is not none
 

@@ -261,14 +261,14 @@ spec fn progress(stage: Stage) -> Int {
 // It has the same season as the earlier game, and each of its tries in the same place. This is said
 // without `tries`, which builds a list, so that it can be claimed of the whole page.
 pub spec fn Game.keeps_tries_of(self, earlier: Game) -> Bool {
-  latest = Try { lessons: earlier.lessons }
-  is_unfiled = earlier.stage == :home and not earlier.past_tries.has(latest)
+  is_unfiled =
+    earlier.stage == :home and not earlier.past_tries.any(it => it.lessons == earlier.lessons)
   if earlier.past_tries.is_empty() and not is_unfiled { return true }
   @almanac == earlier.almanac
     and @answers == earlier.answers
     and (every at, attempt in earlier.past_tries { @past_tries.get(at) == attempt })
     and if is_unfiled {
-      @past_tries.get(earlier.past_tries.size) == latest
+      @past_tries.get(earlier.past_tries.size)?.lessons == earlier.lessons
         or (@stage == :home and @lessons == earlier.lessons and @past_tries == earlier.past_tries)
     }
 }

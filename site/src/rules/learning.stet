@@ -1,6 +1,6 @@
 // How the deputy learns. Her choice of questions is a matter of taste, except that she can be told
 // to pass over the goose.
-import ./storm { Question, Storm, all_questions }
+import ./storm { Fact, Question, Storm, all_questions }
 import ./tree { Case, Tree, Verdict }
 
 // The very same storm has since been given the other answer.
@@ -40,6 +40,15 @@ pub spec fn is_grounded(tree: Tree, storm: Storm, cases: [Case]) -> Bool {
   }
 }
 
+// Two of these cases got different answers, and differ in nothing but the goose.
+pub spec fn only_the_goose_explains(cases: [Case]) -> Bool {
+  any a in cases {
+    any b in cases {
+      a.answer != b.answer and b.storm == Storm { ..a.storm, goose: not a.storm.goose }
+    }
+  }
+}
+
 spec fn question_count(tree: Tree) -> Int {
   :fork(_, yes, no) = tree else return 0
   1 + question_count(yes) + question_count(no)
@@ -57,6 +66,11 @@ pub fn learn(cases: [Case], avoids_goose: Bool) -> Tree {
   claim every case in cases {
     verdict = result.verdict(case.storm)
     if verdict.answer == case.answer { verdict.cases.has(case) }
+  }
+
+  // Once she's told, she asks about the goose only if the cases that stand leave her no choice.
+  claim if avoids_goose and result.questions().has(:has(:goose)) {
+    only_the_goose_explains(cases.filter(case => result.verdict(case.storm).answer == case.answer))
   }
 
   claim question_count(result) < cases.size
@@ -110,6 +124,7 @@ fn grow(cases: [Case], avoids_goose: Bool) -> Tree {
   }
 
   claim every storm: Storm { is_grounded(result, storm, cases) }
+  claim if avoids_goose and result.questions().has(:has(:goose)) { only_the_goose_explains(cases) }
   claim question_count(result) < cases.size
   claim terminates
   decreases cases.size
@@ -121,7 +136,34 @@ fn grow(cases: [Case], avoids_goose: Bool) -> Tree {
   yes = cases.filter(case => case.storm.answers(question))
   no = cases.filter(case => not case.storm.answers(question))
   prove yes.size + no.size == cases.size
+  prove if avoids_goose and question == :has(:goose) { only_the_goose_explains(cases) } by {
+    if avoids_goose and question == :has(:goose) { nothing_else_divides(cases) }
+  }
+
+  prove if only_the_goose_explains(yes) or only_the_goose_explains(no) {
+    only_the_goose_explains(cases)
+  }
+
   :fork(question, grow(yes, avoids_goose), grow(no, avoids_goose))
+}
+
+proof fn nothing_else_divides(cases: [Case]) {
+  require agree(cases) and cases.any(it => it.answer != cases[0].answer)
+  require every other: Question { other == :has(:goose) or not divides(other, cases) }
+  claim only_the_goose_explains(cases)
+
+  a = cases[0]
+  b = cases.first_where(it => it.answer != a.answer) else return
+  prove every other: Question {
+    other == :has(:goose) or a.storm.answers(other) == b.storm.answers(other)
+  }
+
+  prove b.storm.answers(:falls_on(a.storm.day))
+  prove every fact: Fact {
+    fact == :goose or a.storm.answers(:has(fact)) == b.storm.answers(:has(fact))
+  }
+
+  prove b.storm == Storm { ..a.storm, goose: not a.storm.goose }
 }
 
 // She picks the question that sorts the answers most cleanly. When several do equally well, she
@@ -134,6 +176,10 @@ fn best_question(cases: [Case], avoids_goose: Bool) -> Question? {
     none => every a in cases {
       every b in cases { a.storm == b.storm }
     }
+  }
+
+  claim if avoids_goose and result == :has(:goose) {
+    every other: Question { other == :has(:goose) or not divides(other, cases) }
   }
 
   useful = all_questions().filter(question => divides(question, cases))

@@ -2,8 +2,8 @@
 import ./almanac { season_length }
 import ./deputy { Decision, decide }
 import ./dilemma { Account, Dilemma, Entry, gain, sum_for, total }
-import ./game { Game, LetterNumber, Objection }
-import ./learning { go_the_same_way, is_overruled, learn }
+import ./game { Game, LetterNumber, Move, Objection }
+import ./learning { go_the_same_way, is_overruled, learn, only_the_goose_explains }
 import ./storm { Storm }
 import ./tree { Case, Tree, leads_to }
 
@@ -106,6 +106,20 @@ pub fn rules(game: Game, dilemma: Dilemma) -> Tree? {
     }
   }
 
+  // Wherever it stands on the list, telling her keeps the goose out of the tree if anything can.
+  claim if game.lessons.has(:never_mind_the_goose)
+      and result is some(tree)
+      and tree.questions().has(:has(:goose)) {
+    only_the_goose_explains(
+      cases(game, dilemma).filter(case => tree.verdict(case.storm).answer == case.answer)
+    )
+  }
+
+  // She heeds the goose as ever unless it's on the list.
+  claim if not game.lessons.has(:never_mind_the_goose) and result is some(tree) {
+    tree == learn(cases(game, dilemma), false)
+  }
+
   seen = cases(game, dilemma)
   if seen.is_empty() { none } else { learn(seen, game.avoids_goose()) }
 }
@@ -179,6 +193,27 @@ pub proof fn same_record_same_cases(a: Game, b: Game, dilemma: Dilemma) {
   prove every number: Size {
     find_case(a, dilemma, number) == find_case(b, dilemma, number)
   }
+}
+
+// Taking it back leaves her rules just as they are in a game that has had only the other lessons.
+pub proof fn taking_it_back_leaves_no_trace(
+  told: Game,
+  at: Size,
+  never_told: Game,
+  dilemma: Dilemma,
+) {
+  require told.stage == :lessons and told.lessons.get(at) == :never_mind_the_goose
+  require never_told.almanac == told.almanac and never_told.answers == told.answers
+  require never_told.lessons == told.lessons.filter(it => it is :staged(_))
+  claim rules(after(told, :cancel_lesson(at)), dilemma) == rules(never_told, dilemma)
+
+  same_record_same_cases(after(told, :cancel_lesson(at)), never_told, dilemma)
+}
+
+spec fn after(game: Game, move: Move) -> Game {
+  var next = game
+  next.play(move)
+  next
 }
 
 // What the foreman's answer to one dilemma has done to an account, which is nothing until it's
