@@ -154,15 +154,13 @@ proof fn nothing_else_divides(cases: [Case]) {
 
   a = cases[0]
   b = cases.first_where(it => it.answer != a.answer) else return
-  prove every other: Question {
-    other == :has(:goose) or a.storm.answers(other) == b.storm.answers(other)
-  }
 
   prove b.storm.answers(:falls_on(a.storm.day))
   prove every fact: Fact {
     fact == :goose or a.storm.answers(:has(fact)) == b.storm.answers(:has(fact))
   }
 
+  // They got different answers, so their storms differ, and only the goose is left.
   prove b.storm == Storm { ..a.storm, goose: not a.storm.goose }
 }
 

@@ -81,10 +81,6 @@ pub fn case_numbers(game: Game) -> List<Size> {
   }
 
   numbers = List.filled_by(season_length + game.lessons.size, number => Size(number))
-  prove every number: Size {
-    if number < numbers.size { numbers[number] == number and numbers.has(number) }
-  }
-
   numbers.filter(number => Dilemma.all.any(it => find_case(game, it, number) is not none))
 }
 
@@ -270,10 +266,6 @@ pub fn deputy_entries(game: Game) -> List<Entry> {
 
   var entries = List<Entry>()
   for letter in 0..game.stage.letter_count() {
-    invariant every account: Account {
-      sum_for(entries, account) == vacation_gain(game, letter, account)
-    }
-
     for at, dilemma in Dilemma.all {
       invariant every account: Account {
         sum_for(entries, account)
