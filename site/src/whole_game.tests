@@ -89,10 +89,16 @@ fn play_season(tab: BrowserTab, edit rng: Rng, edit diary: List<DiaryEntry>) {
   }
 }
 
-// The third lesson contradicts the second.
-fn give_lessons(tab: BrowserTab, edit rng: Rng, edit diary: List<DiaryEntry>) {
+// The third lesson contradicts the second. Telling her is no case, so it isn't in the diary.
+fn give_lessons(tab: BrowserTab, edit rng: Rng, edit diary: List<DiaryEntry>, tells_her: Bool) {
   dilemma = rng.below(3)
   for lesson in 1..=3 {
+    if tells_her and lesson == 1 {
+      play(tab, [css(".telling button")])
+      expect not tab.texts(css(".question")).has("Is the goose here?")
+      continue
+    }
+
     if lesson < 3 {
       tab.click(css(".props button:nth-of-type({rng.between(1, 8)})"))
     }
@@ -209,11 +215,11 @@ fn check_letter(tab: BrowserTab, diary: [DiaryEntry]) {
 
 test "the drawn rules explain what was pressed, and every letter follows them" {
   set_time_limit(5m)
-  seed = each(0..6)
+  seed = each(0..8)
   var rng = random.new(seed), diary = List<DiaryEntry>()
   tab = open_game(Game(deal(seed)))
   play_season(tab, edit rng, edit diary)
-  give_lessons(tab, edit rng, edit diary)
+  give_lessons(tab, edit rng, edit diary, seed >= 6)
 
   check_trees(tab, diary)
   check_logbook(tab, diary)
