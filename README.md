@@ -55,7 +55,7 @@ These must always hold:
   and picks among her other questions as usual. She acknowledges it, and her notebook notes it.
 - **She may still have to ask.** If two cases differ in nothing but the goose and got different
   answers, her rules must still reproduce both. So she asks about it there, once no other question is
-  left, and says why.
+  left, and her notebook says why.
 - **It isn't a case.** It's on no leaf, it isn't in "What she saw", and no letter cites it. The goose
   stays in the pictures and the cases, and still counts toward which case is closest.
 
@@ -73,7 +73,7 @@ These must always hold:
   wasn't so.
 - Two tabs that save within a few milliseconds may lose a move, since the browser has no lock on its
   storage.
-- A version of the page from before the contest still opens a game, but drops its tries.
+- A version of the page from before "Never mind the goose" can't read a game that this one has saved.
 - There's no limit on tries, and each one's lead is worked out as the list is drawn. That's hardly
   noticed with 100, and takes a few seconds with 1,000.
 
@@ -93,6 +93,12 @@ These are proved of the code in site/src/rules, for every game, whenever that co
   then they give its latest answer. She'd have grown the same tree without the overruled cases. A
   case that her rules agree with is listed on its leaf, and a tree has fewer questions than cases.
   (learning.stet, record.stet)
+- **Once she's told to never mind the goose,** wherever that stands on your list, a tree asks about it
+  only if two cases that still stand differ in nothing else and got different answers. Telling her is
+  no case, and the rules above and below hold with it or without. Which of her other questions she
+  picks is only tested. (learning.stet, record.stet)
+- **Taking that lesson back leaves her rules** just as they are in a game that has had only the other
+  lessons. (record.stet)
 - **Each decision in a letter follows her tree** for that dilemma, as does her pick in a lesson. The
   steps behind a letter's reasons are the whole way from the top of that tree to her answer, and
   each is true of that day's storm and of the case that she cites. (record.stet, tree.stet)
@@ -108,7 +114,8 @@ These are proved of the code in site/src/rules, for every game, whenever that co
 - **No move puts a lesson on your list twice.** While you have a lesson left, any other can be given.
   (game.stet)
 - **An older save that's read keeps its weather, stage, answers and lessons,** and has a mark in each
-  place that it had one. Which answers those marks get is only tested. (game.stet)
+  place that it had one. Its tries keep their lessons and their order. Which answers the oldest saves'
+  marks get is only tested. (game.stet)
 - **The homecoming adds up.** The decisions that you let stand are her 15 less the marks that show,
   so they number from 0 to 15. An account is reported in the red just if its balance is below 0.
   (review.stet)
@@ -119,14 +126,14 @@ These are proved of the code in site/src/rules, for every game, whenever that co
 - **Each prize goes to just the leads given above.** The amount that you're short by wins the next
   prize, and one less doesn't. (prize.stet)
 - **The same three answers in every storm, with no lessons, win no prize** on any weather that can be
-  dealt. (fair_play.stet)
+  dealt. Nor do they if you only tell her to never mind the goose. (fair_play.stet)
 - **Coming home adds a try unless it's already listed,** and no other move changes the tries. They're
   listed newest first, each with the lead that you have on coming home with its lessons. The best is
   picked by lead, then by fewest lessons, then by earliest. (game.stet, standings.stet,
   fair_play.stet)
 - **A decision counts as changed just if her tree with no lessons gives the other answer,** and never
-  without a lesson about that dilemma. Adding those up, and the lead without lessons, are only
-  tested. (influence.stet)
+  without a lesson about that dilemma or "Never mind the goose". Adding those up, and the lead without
+  lessons, are only tested. (influence.stet)
 - No dilemma, storm or letter can be skipped, and there are at most three lessons. Every answer gains
   something and costs something else, and the goose, a kite and the weekday change neither. A
   coincidence that's dealt holds in all seven storms. (game.stet, dilemma.stet, almanac.stet)
@@ -139,12 +146,15 @@ try, until you've said yes to a question. What that question says is only tested
 
 - **All that's on the screen.** The proofs stop at values, so they don't say that a button makes the
   move that it names, or that words and pictures tell the truth about those values. whole_game.tests
-  plays six games and keeps a diary of what it pressed. It follows the drawn trees as a reader would,
+  plays eight games and keeps a diary of what it pressed. It follows the drawn trees as a reader would,
   and checks them, "What she saw", and each letter's reasons, citations and drawing. marks.tests
   follows the marks over several tries in the same way. The tests in words/ check how each fact and
   weekday is worded.
 - **That the screen gives away no storm.** spoilers.tests plays two games as far as the last letter,
   and compares the words on each screen with those of a game whose storms to come are all different.
+- **That a game without "Never mind the goose" goes as it did before.** untold.tests compares the
+  trees, decisions, citations and leads of 500 games with a digest from the earlier version, and other
+  tests open that version's saves. goose.tests plays the lesson on the page.
 - **Rehearsing, and the drawings.** A test in Chromium checks that each crisis is clear of the
   rainbow. The color of the progress bar's arrows has only been looked at.
 - **Helpers that the claims share with the code:** how a storm answers a question, how far apart two
@@ -159,10 +169,10 @@ try, until you've said yes to a question. What that question says is only tested
 ### Checked at run time
 
 A saved game is checked as it's loaded. If it has the wrong number of storms or answers, a fourth or
-early lesson, a try of four lessons, two marks in one place, or a mark or a try during the season, it
-counts as unreadable. So does an older save with a mark on a letter that hasn't come. It's also
-checked on each call that a letter or a try's lead isn't asked for during the season, nor the
-homecoming before you're home.
+early lesson, a try of four lessons, "Never mind the goose" twice on a list, two marks in one place, or
+a mark or a try during the season, it counts as unreadable. So does an older save with a mark on a
+letter that hasn't come. It's also checked on each call that a letter or a try's lead isn't asked for
+during the season, nor the homecoming before you're home.
 
 ## What was decided where the brief is silent
 
