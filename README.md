@@ -74,6 +74,7 @@ These must always hold:
 - Two tabs that save within a few milliseconds may lose a move, since the browser has no lock on its
   storage.
 - A version of the page from before "Never mind the goose" can't read a game that this one has saved.
+  A tab that's still running one plays on from its own game, and saves over the newer.
 - There's no limit on tries, and each one's lead is worked out as the list is drawn. That's hardly
   noticed with 100, and takes a few seconds with 1,000.
 
