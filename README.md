@@ -74,7 +74,7 @@ These must always hold:
 - Two tabs that save within a few milliseconds may lose a move, since the browser has no lock on its
   storage.
 - A version of the page from before "Never mind the goose" can't read a game that this one has saved.
-  A tab that's still running one plays on from its own game, and saves over the newer.
+  A tab that's still running one plays on from its own game, and says that it can't save.
 - There's no limit on tries, and each one's lead is worked out as the list is drawn. That's hardly
   noticed with 100, and takes a few seconds with 1,000.
 
@@ -82,7 +82,8 @@ These must always hold:
 
 ### Proved
 
-These are proved of the code in site/src/rules, for every game, whenever that code returns.
+These are proved of the code in site/src/rules, for every game, whenever that code returns. That the
+screen shows them truly, and that each button makes the right move, is only tested.
 
 - **She learns only from what she witnessed.** A dilemma's tree is grown from exactly the answers
   that are on record for it, from the season and the lessons, each counted once. The storms and
@@ -95,14 +96,14 @@ These are proved of the code in site/src/rules, for every game, whenever that co
   case that her rules agree with is listed on its leaf, and a tree has fewer questions than cases.
   (learning.stet, record.stet)
 - **Once she's told to never mind the goose,** wherever that stands on your list, a tree asks about it
-  only if two cases that still stand differ in nothing else and got different answers. Telling her is
-  no case, and the rules above and below hold with it or without. Which of her other questions she
-  picks is only tested. (learning.stet, record.stet)
+  only if two cases differ in nothing else, got different answers and haven't been overruled. That
+  she then asks it last, and which other questions she picks, are only tested. Telling her isn't a
+  case, and every other rule here still holds. (learning.stet, record.stet)
 - **Taking that lesson back leaves her rules** just as they are in a game that has had only the other
   lessons. (record.stet)
-- **Each decision in a letter follows her tree** for that dilemma, as does her pick in a lesson. The
-  steps behind a letter's reasons are the whole way from the top of that tree to her answer, and
-  each is true of that day's storm and of the case that she cites. (record.stet, tree.stet)
+- **Each decision in a letter follows her tree** for that dilemma, as does her pick in a lesson. A
+  letter's reasons come from every question on the way to her answer. Each is true of that day's storm
+  and of the case that she cites. (record.stet, tree.stet)
 - **Each decision cites a real earlier case,** in which you gave the same answer to the same
   dilemma. It's the closest on her leaf, and the latest in a tie. (deputy.stet, record.stet)
 - **Working out a letter's decision ends, and doesn't panic.** That leaves out running out of stack.
@@ -110,13 +111,11 @@ These are proved of the code in site/src/rules, for every game, whenever that co
 - **No move loses a mark,** except unticking it or marking her other answer. Only marking adds one,
   and only on a letter that has come. Each dilemma in a letter has one at most, and a new season has
   none. (game.stet)
-- **A mark shows just when its letter has come with the answer that you objected to.** That the
-  checkbox files it under the answer beside it is only tested. (record.stet)
+- **A mark shows just when its letter has come with the answer that you objected to.** (record.stet)
 - **No move puts a lesson on your list twice.** While you have a lesson left, any other can be given.
   (game.stet)
-- **An older save that's read keeps its weather, stage, answers and lessons,** and has a mark in each
-  place that it had one. Its tries keep their lessons and their order. Which answers the oldest saves'
-  marks get is only tested. (game.stet)
+- **An older save that opens keeps its weather, progress, answers, lessons, marks and tries.** The
+  oldest saves don't say which answer a mark was on, and working that out is only tested. (game.stet)
 - **The homecoming adds up.** The decisions that you let stand are her 15 less the marks that show,
   so they number from 0 to 15. An account is reported in the red just if its balance is below 0.
   (review.stet)
@@ -124,24 +123,26 @@ These are proved of the code in site/src/rules, for every game, whenever that co
   of the letters that have come. Yours goes by your answers and her trees, and Drabb's by their three
   answers. A score is the lowest account. Neither ledger depends on marks, tries or a storm whose
   letter hasn't come. (record.stet, contest.stet, fair_play.stet)
-- **Each prize goes to just the leads given above.** The amount that you're short by wins the next
-  prize, and one less doesn't. (prize.stet)
+- **Each prize goes to just the leads given above,** and you're told exactly how much more the next
+  one needs. (prize.stet)
 - **The same three answers in every storm, with no lessons, win no prize** on any weather that can be
   dealt. Nor do they if you only tell her to never mind the goose. (fair_play.stet)
 - **Coming home adds a try unless it's already listed,** and no other move changes the tries. They're
   listed newest first, each with the lead that you have on coming home with its lessons. The best is
   picked by lead, then by fewest lessons, then by earliest. (game.stet, standings.stet,
   fair_play.stet)
-- **A decision counts as changed just if her tree with no lessons gives the other answer,** and never
-  without a lesson about that dilemma or "Never mind the goose". Adding those up, and the lead without
-  lessons, are only tested. (influence.stet)
+- **A decision never counts as changed unless you gave a lesson about that dilemma,** or told her to
+  never mind the goose. It should count just when she'd have given the other answer with no lessons.
+  Comparing the two answers is proved, but replaying the game without lessons is only tested. So are
+  the number of changed decisions and your lead without lessons. (influence.stet)
 - No dilemma, storm or letter can be skipped, and there are at most three lessons. Every answer gains
   something and costs something else, and the goose, a kite and the weekday change neither. A
   coincidence that's dealt holds in all seven storms. (game.stet, dilemma.stet, almanac.stet)
 
-The compiler also checks that no handler saves a game except through `replace_shown`. It's proved
-that none asks it to change a game's weather, to drop more than one answer, or to lose or change a
-try, until you've said yes to a question. What that question says is only tested. (app.stet)
+**The page asks before it erases your season.** This is proved of all that you can press. Until you've
+said yes, nothing changes the weather, drops more than one answer, or loses or changes a try. This
+proof doesn't cover marks or lessons. What the question says, and the step that writes the save
+(`replace_shown`), are only tested. (app.stet)
 
 ### Only tested
 
@@ -159,9 +160,9 @@ try, until you've said yes to a question. What that question says is only tested
 - **Rehearsing, and the drawings.** A test in Chromium checks that each crisis is clear of the
   rainbow. The color of the progress bar's arrows has only been looked at.
 - **Helpers that the claims share with the code:** how a storm answers a question, how far apart two
-  different storms are, that a lesson is refused out of turn, when an answer can be taken back or a
-  try's lessons used, that the lead is one score less the other, and the size of each stake, for
-  which both ledgers are compared with plain bookkeeping.
+  different storms are, which questions a tree has, that a lesson is refused out of turn, when an answer
+  can be taken back or a try's lessons used, that the lead is one score less the other, and the size of
+  each stake, for which both ledgers are compared with plain bookkeeping.
 - **Several tabs.** `replace_shown` drops a move or a new season if another tab has played on since
   it was asked for.
 - Her choice of questions, the homecoming's other figures, the rest of the weather, saving and
