@@ -37,3 +37,40 @@
 
 Two limits that the owner has already accepted were seen again. Two tabs that mark at the same instant
 keep one mark of the two, and a hand-edited save's false coincidence is told as true.
+
+## 2027-01-08, of f4823a7
+
+**No bug was found.** This review looked where the one above didn't. Everything was tried in Chromium,
+on the page from `stet build` or `stet release`.
+
+### What was tried
+
+- Her words and pictures in 60 dealt seasons with random answers, and with lessons that repeat a storm
+  or differ from it in one fact. All 900 decisions had true reasons and citations, and followed the
+  gold path. The crew's complaints, her reasons for a lesson, the overruled cases, the drawings, the
+  cases that open and "Did you notice?" all agreed with the game.
+- Those games' season, lessons and home screens at nine widths from 320 to 1440 pixels. No tree
+  overlapped itself or lost its left edge, and no button's words spilled.
+- The ticket's cases 1 to 3, by touch from the first storm. They came out as the ticket says.
+- A whole game by keyboard alone, a phone on its side, dark mode and high contrast.
+- Sorting "What she saw", on a phone too, and giving, taking back and reusing lessons while it's
+  sorted. Changing a rehearsed storm by hand, and rehearsing it again.
+- Coming back with the Back button, or to a frozen tab, after another tab has played on. Both catch up.
+- A whole game with site data blocked, which plays and says that it can't save. Storage that fills and
+  is then freed, after which the next move saves all that was missed. Storage cleared during a game,
+  which brings back the title page. A reload straight after a move, and 31 quick clicks on marks.
+
+### For the owner to decide
+
+The three questions above are still open.
+
+4. **Should "Use these lessons" ask before it drops lessons that were never tried?** With a try on the
+   list, give two new lessons, and press it. They're replaced at once, as README.md says, and no try
+   has them, so they have to be staged again from memory. On a phone, the list that changes is out of
+   sight above the notebook.
+5. **Should her answer show when you tell her on a phone?** At 390 by 664, "Never mind the goose" is
+   more than a screen below her remark, as are the staged answers. You see the lesson join your list,
+   but have to scroll up to learn that she has said anything.
+6. **Should all five letters' tabs fit a narrow phone?** At 360 pixels the last reads just "Letter",
+   and at 320 only a sliver of it shows, even while it's the open one. A swipe along the tabs brings
+   it in.
