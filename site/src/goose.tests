@@ -2,8 +2,8 @@
 import test_tabs { BrowserTab, css, in_row }
 import ./app
 import ./helpers {
-  as_saved, best_try, changes, come_home, drawn_tree, influence, ledger, open_game, open_save, play,
-  remark, tries,
+  as_saved, best_try, changes, come_home, drawn_tree, go_back, influence, ledger, open_game,
+  open_save, play, remark, teach, tell_her, tries,
 }
 import ./rules/almanac { deal }
 import ./rules/dilemma { Dilemma }
@@ -13,8 +13,6 @@ import ./rules/storm { Storm }
 
 with test_tabs
 
-const tell_her = css(".telling button", text: "Never mind the goose")
-const go_back = "Go back and try other lessons"
 const told = "I’ve been told to never mind the goose."
 
 // She asks about the goose for the town and for supper.
@@ -31,8 +29,6 @@ fn after_goose_season() -> Game {
 fn trees(tab: BrowserTab) -> List<Text> { Dilemma.all.map(it => drawn_tree(tab, it)) }
 
 fn list(tab: BrowserTab) -> List<Text> { tab.texts(css(".lesson b, .lesson li")) }
-
-fn teach(tab: BrowserTab, order: Str) { play(tab, [css(".answers .order", text: order)]) }
 
 test "telling her spends a lesson and clears her trees of the goose, until it's taken back" {
   tab = open_game(after_goose_season())
@@ -56,6 +52,16 @@ test "telling her spends a lesson and clears her trees of the goose, until it's 
   play(tab, ["Her rules", "Take back lesson 1"])
   expect trees(tab) == before and tab.count(css(".told")) == 0 and not tab.is_disabled(tell_her)
   expect remark(tab).ends_with("The trick is to ask, “Is the goose here?”")
+}
+
+test "what she says of a lesson follows her rules, once telling her is taken back" {
+  tab = open_game(after_goose_season())
+  play(tab, [tell_her, "Goose"])
+  teach(tab, "Keep working")
+  expect remark(tab) == "I knew you’d work through supper. I’d already written it down."
+  play(tab, ["Take back lesson 1"])
+  expect remark(tab)
+    == "Oh! I didn’t think you’d work through supper. It must be because the crew wasn’t tired."
 }
 
 test "it counts for a lesson that's given before it or after it" {

@@ -4,6 +4,10 @@ import ./rules/dilemma { Dilemma }
 import ./rules/game { Game }
 import ./state { Saved, pause_between_moves }
 
+pub const tell_her = css(".telling button", text: "Never mind the goose")
+pub const go_back = "Go back and try other lessons"
+pub const use_them = "Use these lessons"
+
 pub fn as_saved(game: Game) -> Text { json.encode(Saved { game }) }
 
 // Opens the page with this game saved in the browser.
@@ -23,6 +27,8 @@ pub fn play(tab: BrowserTab, labels: [Str]) {
     wait(pause_between_moves)
   }
 }
+
+pub fn teach(tab: BrowserTab, order: Str) { play(tab, [css(".answers .order", text: order)]) }
 
 pub fn ledger(tab: BrowserTab) -> List<Text> { tab.texts(css(".ours .ledger dd")) }
 

@@ -1,23 +1,14 @@
 import test_tabs { BrowserTab, css, in_row, open_tab, wait }
-import ../helpers { as_saved, best_try, come_home, ledger, open_game, open_save, play, tries }
-import ../rules/game { Game, Lesson }
-import ../rules/samples { after_close_season, gone_on, home_with, lesson_in, staged }
+import ../helpers {
+  as_saved, best_try, come_home, go_back, ledger, open_game, open_save, play, tries, use_them,
+}
+import ../rules/game { Game }
+import ../rules/samples { after_close_season, gone_on, home_with, lesson_in, retried, staged }
 import ../rules/storm { Storm, Weekday }
 
 with test_tabs
 
-const go_back = "Go back and try other lessons"
-const use_them = "Use these lessons"
-
 fn this_try(tab: BrowserTab) -> List<Text> { tab.texts(css(".award .eyebrow")) }
-
-// Goes back, and comes home again with just these lessons.
-fn retried(take game: Game, lessons: [Lesson]) -> Game {
-  game.play(:rewind)
-  for _ in 0..3 { game.play(:cancel_lesson(0)) }
-  for lesson in lessons { game.play(:teach(lesson)) }
-  gone_on(game, 6)
-}
 
 fn three_tries() -> Game {
   lessons = [lesson_in(2, :violet, true), lesson_in(4, :town, false)]

@@ -107,6 +107,17 @@ pub fn home_with(lessons: [Lesson]) -> Game {
   gone_on(game, 6)
 }
 
+// Goes back from home, and leaves just these lessons on the list.
+pub fn back_with(take game: Game, lessons: [Lesson]) -> Game {
+  game.play(:rewind)
+  for _ in 0..3 { game.play(:cancel_lesson(0)) }
+  for lesson in lessons { game.play(:teach(lesson)) }
+  game
+}
+
+// Goes back, and comes home again with just these lessons.
+pub fn retried(game: Game, lessons: [Lesson]) -> Game { gone_on(back_with(game, lessons), 6) }
+
 // Adds an answer to the purse, the good name and the spirits, without any of the game's own tables.
 pub fn settle(edit books: List<Int>, storm: Storm, dilemma: Dilemma, is_yes: Bool) {
   if_yes = match dilemma {

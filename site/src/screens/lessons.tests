@@ -1,11 +1,9 @@
 import test_tabs { BrowserTab, css }
-import ../helpers { drawn_tree, ledger, open_game, open_save, painted, play, remark }
+import ../helpers { drawn_tree, ledger, open_game, open_save, painted, play, remark, teach }
 import ../rules/dilemma { Dilemma }
 import ../rules/samples { after_close_season, after_dealt_season, after_season, home_with }
 
 with test_tabs
-
-fn teach(tab: BrowserTab, order: Str) { play(tab, [css(".answers .order", text: order)]) }
 
 fn her_picks(tab: BrowserTab) -> List<Text> { tab.texts(css(".answers button:has(small) .order")) }
 
