@@ -27,6 +27,13 @@ claim before state.replace_shown(shown, next) {
   if shown is some(game) and not next.keeps_tries_of(game) { dialog.confirm returned true }
 }
 
+// Nor a lesson that no try has, unless they take it back themselves.
+claim before state.replace_shown(shown, next) {
+  if shown is some(game) and not next.keeps_lessons_of(game) {
+    dialog.confirm returned true or any Game.play(_, move) returned _ { move is :cancel_lesson(_) }
+  }
+}
+
 view Page() {
   <div id="top" class="page light">
     if state.game is some(game) { <Playing game={game}/> } else { <Welcome/> }

@@ -278,6 +278,13 @@ pub proof fn kept_tries_are_listed(later: Game, earlier: Game) {
   claim every at, attempt in earlier.tries() { later.tries().get(at) == attempt }
 }
 
+// Each lesson on the earlier game's list is still to be found, on this one's list or in a try.
+pub spec fn Game.keeps_lessons_of(self, earlier: Game) -> Bool {
+  every lesson in earlier.lessons {
+    @lessons.has(lesson) or @past_tries.any(it => it.lessons.has(lesson))
+  }
+}
+
 // A move that doesn't fit the game's stage does nothing.
 pub fn Game.play(edit self, move: Move) {
   claim @almanac == old @almanac
