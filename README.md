@@ -33,6 +33,10 @@ Chromium. The game is saved in the browser.
   same order. The best has the highest lead, then the fewest lessons, and then is the earliest. "Use
   these lessons" replaces your list with a try's, unless that repeats a lesson. An older save that's
   at home opens with that as Try 1, and any other with none.
+- **Untried lessons.** "Use these lessons" asks first just when your list holds a lesson that's in none
+  of the listed tries, and says how many you'd lose. "Never mind the goose" counts like any other.
+  Order makes no difference, nor whether the lessons are in the same try. Cancel or Escape changes
+  nothing.
 - **What the lessons did.** A letter says where she'd have given the other answer with no lessons at
   all. The homecoming counts those decisions, and gives your lead without the lessons. If you gave no
   lesson, it says just that.
@@ -44,6 +48,7 @@ These must always hold:
 - The same three answers in every storm, with no lessons, never win a prize on dealt weather.
 - Every listed try has just the lead and prize that you get by leaving with its lessons. None is
   changed or lost until you agree to start over.
+- "Use these lessons" never loses a lesson that no try has, unless you agree to it.
 - Until you've first come home, nothing on the screen gives away a storm whose letter hasn't come.
 
 ## Never mind the goose
@@ -204,9 +209,9 @@ during the season, nor the homecoming before you're home.
 - "Start over" and "Play another season" both ask before they erase the game.
 - A move within 0.3 seconds of the last is ignored, so that a double click settles one dilemma. That
   leaves out marks.
-- A tab that has missed another's moves ignores its next move, and catches up. A yes to "Start over?"
-  is ignored if another tab has played since it was asked. An open case closes if another tab takes
-  it back.
+- A tab that has missed another's moves ignores its next move, and catches up. A yes to "Start over?",
+  or to losing untried lessons, is ignored if another tab has played since it was asked. An open case
+  closes if another tab takes it back.
 - The page is paper-colored in dark mode too.
 
 ## The code

@@ -42,15 +42,33 @@ pub action play(move: Move) {
   skip if running
 
   if start.running { return }
-  play_at_once(move)
+  shown = @game else return
+  if move is :use_lessons(_) and not await may_replace_lessons(shown) { return }
+  play_in(shown, move)
   if move is :go_on | :rewind { Window.scroll_to("top") }
   await sleep(pause_between_moves)
 }
 
+// Asks first, unless nothing would be lost.
+fn may_replace_lessons(game: Game) -> Bool {
+  untried = game.untried_count()
+  if untried == 0 { return true }
+  await dialog.confirm(
+    "Lose {untried.with_noun("untried lesson", "untried lessons")}?",
+    detail: "This try’s lessons will take the place of your list.",
+    accept: "Replace my lessons",
+    is_destructive: true,
+  )
+}
+
 pub fn play_at_once(move: Move) {
-  var next = copy @game else return
+  if @game is some(game) { play_in(game, move) }
+}
+
+fn play_in(shown: Game, move: Move) {
+  var next = copy shown
   next.play(move)
-  replace_shown(@game, next)
+  replace_shown(copy shown, next)
 }
 
 // `shown` is the game that was on show when the change was asked for. If another tab has played on

@@ -1,7 +1,7 @@
 // "Use these lessons" asks before it drops a lesson that no try has.
-import test_tabs { BrowserTab, css, in_row, open_tab }
+import test_tabs { BrowserTab, css, in_row, open_tab, wait }
 import ./app
-import ./helpers { come_home, go_back, open_game, play, teach, tell_her, tries, use_them }
+import ./helpers { as_saved, come_home, go_back, open_game, play, teach, tell_her, tries, use_them }
 import ./rules/game { Lesson }
 import ./rules/samples { back_with, home_with, lesson_in, retried }
 
@@ -71,4 +71,41 @@ test "a yes is ignored if another tab has played since it was asked" {
   play(first, [agree])
   expect list(first) == ["Lesson 1: Skimp", "Lesson 2: Never mind the goose"]
   expect list(second) == list(first) and question(first) == []
+}
+
+test "it counts just the lessons that are in no try, whichever try is used" {
+  set_time_limit(2m)
+
+  // These differ from `skimp` in just the answer, the dilemma and the storm.
+  near = [lesson_in(2, :violet, false), lesson_in(2, :town, true), lesson_in(1, :violet, true)]
+  goose = Lesson.never_mind_the_goose
+  (lessons, asked) = each<(List<Lesson>, List<Text>)>(
+    ([], []),
+    ([goose, skimp, sopping], []),
+    ([skimp, near[0], goose], ["Lose 1 untried lesson?"]),
+    ([near[1], sopping, near[2]], ["Lose 2 untried lessons?"]),
+    (near, ["Lose 3 untried lessons?"]),
+  )
+  tab = open_game(back_with(retried(home_with([skimp]), [sopping, goose]), lessons))
+  use_try(tab, each(1, 2))
+  expect question(tab) == asked
+}
+
+test "a tab that has missed another's lesson doesn't drop it, whether or not it asks" {
+  lessons = each<List<Lesson>>([], [skimp])
+  ahead = as_saved(back_with(home_with([]), lessons + [sopping]))
+  tab = open_game(back_with(home_with([]), lessons))
+  tab.store(:local, "foreman", ahead, is_heard: false)
+  use_try(tab, 1)
+  if not lessons.is_empty() { play(tab, [agree]) }
+  expect tab.stored(:local, "foreman") == ahead and list(tab).size == lessons.size + 1
+}
+
+test "a press just after a yes makes no move" {
+  tab = open_game(back_with(home_with([skimp]), [sopping]))
+  use_try(tab, 1)
+  wait(1s)
+  tab.click(agree)
+  tab.click("Take back lesson 1")
+  expect list(tab) == ["Lesson 1: Skimp"]
 }

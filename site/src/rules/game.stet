@@ -248,6 +248,12 @@ pub fn Game.can_use(self, attempt: Try) -> Bool {
   @stage == :lessons and @tries().has(attempt) and not attempt.repeats_a_lesson()
 }
 
+// How many of the lessons on the list are in no try.
+pub fn Game.untried_count(self) -> Int {
+  listed = @tries()
+  @lessons.count(lesson => not listed.any(it => it.lessons.has(lesson)))
+}
+
 // How many screens come before this one.
 spec fn progress(stage: Stage) -> Int {
   match stage {
