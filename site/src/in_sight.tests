@@ -1,0 +1,76 @@
+// What a press did is in sight, in any window from 320 by 568 up.
+import test_tabs { BrowserTab, css, open_blank_tab }
+import ./app
+import ./helpers { as_saved, play, remark, tell_her }
+import ./rules/game { Game }
+import ./rules/samples { after_close_season }
+
+with test_tabs
+
+type Device { width: Int, height: Int, has_touch: Bool = true }
+
+const smallest = Device { width: 320, height: 568 }
+const phones: List<Device> = [smallest, Device { width: 390, height: 664 }]
+
+fn open_on(device: Device, game: Game) -> BrowserTab {
+  tab = open_blank_tab()
+  if device.has_touch { tab.add_touch_screen() }
+  tab.resize(device.width, device.height)
+  tab.store(:local, "foreman", as_saved(game))
+  tab.visit("/")
+  tab
+}
+
+// It's wholly inside the window, with nothing over it.
+fn expect_in_sight(tab: BrowserTab, device: Device, target: Str) {
+  box = tab.bounding_box(target)
+  expect box.y >= 0.0 and box.y + box.height <= F64(device.height)
+  expect box.x >= 0.0 and box.x + box.width <= F64(device.width)
+
+  // This fails if something else is at the point.
+  for y in [2.0, box.height - 2.0] { tab.point_at(target, box.width / 2.0, y) }
+}
+
+type Edge = top | bottom
+
+// Scrolls until the button is just inside this edge, or as near as the page goes, and presses it.
+fn press_at(tab: BrowserTab, device: Device, edge: Edge, button: Str) {
+  tab.hover(button)
+  box = tab.bounding_box(button)
+  wanted = if edge == :top { 1.0 } else { F64(device.height) - box.height - 1.0 }
+  tab.scroll_by(button, 0.0, box.y - wanted)
+  play(tab, [button])
+}
+
+fn answer(order: Str) -> Text { css(".answers button", showing: order) }
+
+fn expect_answered(tab: BrowserTab, device: Device, button: Str) {
+  for target in [css(".remark p"), button] { expect_in_sight(tab, device, target) }
+  expect tab.screen().split_text(remark(tab)).list().size == 2
+}
+
+test "on a phone, her answer to a staged lesson is in sight, and so is its button" {
+  set_time_limit(2m)
+  phone = phones[each(0, 1)]
+  tab = open_on(phone, after_close_season())
+  press_at(tab, phone, :bottom, answer("Keep working"))
+  expect remark(tab) == "I knew you’d work through supper. You’re very logical."
+  expect_answered(tab, phone, answer("Keep working"))
+}
+
+test "so is her answer to being told, and a long one after that" {
+  set_time_limit(2m)
+  phone = phones[each(0, 1)]
+  tab = open_on(phone, after_close_season())
+  press_at(tab, phone, :bottom, tell_her)
+  expect remark(tab)
+    == "Never mind the goose? Very well. I won’t give it a thought, however it looks at me."
+  expect_answered(tab, phone, tell_her)
+
+  for prop in ["Violet low", "Wedding"] { tab.click(prop) }
+  press_at(tab, phone, :bottom, answer("Lay it on thick"))
+  expect remark(tab)
+    == "Oh! I didn’t think you’d lay the violet on thick. "
+      + "It must be because it was Monday, there was no kite and there was no goose."
+  expect_answered(tab, phone, answer("Lay it on thick"))
+}
