@@ -2,8 +2,11 @@
 import test_tabs { BrowserTab, css, open_blank_tab }
 import ./app
 import ./helpers { as_saved, play, remark, tell_her }
+import ./rules/almanac { Almanac, deal }
+import ./rules/dilemma { Dilemma }
 import ./rules/game { Game }
-import ./rules/samples { after_close_season }
+import ./rules/samples { after_answers, after_close_season, back_with, gone_on, staged }
+import ./rules/storm { Fact, Storm }
 
 with test_tabs
 
@@ -11,6 +14,15 @@ type Device { width: Int, height: Int, has_touch: Bool = true }
 
 const smallest = Device { width: 320, height: 568 }
 const phones: List<Device> = [smallest, Device { width: 390, height: 664 }]
+
+// The least height, at the least width, on each side of where the page goes to two columns, and at
+// its widest.
+const devices: List<Device> = [
+  smallest,
+  Device { width: 895, height: 568 },
+  Device { width: 896, height: 568 },
+  Device { width: 1400, height: 568, has_touch: false },
+]
 
 fn open_on(device: Device, game: Game) -> BrowserTab {
   tab = open_blank_tab()
@@ -27,7 +39,9 @@ fn expect_in_sight(tab: BrowserTab, device: Device, target: Str) {
   expect box.y >= 0.0 and box.y + box.height <= F64(device.height)
   expect box.x >= 0.0 and box.x + box.width <= F64(device.width)
 
-  // This fails if something else is at the point.
+  // This fails if something else is at the point. A test can't point at a disabled button, so
+  // `expect_answered` looks at what's near one.
+  if tab.is_disabled(target) { return }
   for y in [2.0, box.height - 2.0] { tab.point_at(target, box.width / 2.0, y) }
 }
 
@@ -47,6 +61,8 @@ fn answer(order: Str) -> Text { css(".answers button", showing: order) }
 fn expect_answered(tab: BrowserTab, device: Device, button: Str) {
   for target in [css(".remark p"), button] { expect_in_sight(tab, device, target) }
   expect tab.screen().split_text(remark(tab)).list().size == 2
+  hers = tab.bounding_box(css(".remark"))
+  expect not tab.bounding_boxes(css("button, select")).any(it => it.overlaps(hers))
 }
 
 test "on a phone, her answer to a staged lesson is in sight, and so is its button" {
@@ -73,4 +89,30 @@ test "so is her answer to being told, and a long one after that" {
     == "Oh! I didn’t think you’d lay the violet on thick. "
       + "It must be because it was Monday, there was no kite and there was no goose."
   expect_answered(tab, phone, answer("Lay it on thick"))
+}
+
+// Each of her nine cases for this dilemma differs from a plain Monday in one way, and has the other
+// answer. So a third lesson on a plain Monday takes nine reasons, which is the most that she can
+// give.
+fn before_longest_answer(dilemma: Dilemma, is_yes: Bool) -> Game {
+  var storms = List.filled(8, Storm {})
+  for at, fact in Fact.all { storms[at].set(fact, true) }
+  storms.push(Storm { day: :wednesday })
+  game = after_answers(Almanac { ..deal(6), season: storms[..7] }, [not is_yes])
+  back_with(gone_on(game, 6), storms[7..].map(storm => staged(storm, dilemma, not is_yes)))
+}
+
+test "her longest answer is in sight with a button of any row, from either edge of the window" {
+  set_time_limit(5m)
+  device = devices[each(0..devices.size)]
+  (dilemma, is_yes) = each((Dilemma.town, false), (Dilemma.violet, false), (Dilemma.supper, true))
+  tab = open_on(device, before_longest_answer(dilemma, is_yes))
+  for edge in Edge.all {
+    for button in [answer(dilemma.order(is_yes)), tell_her] {
+      press_at(tab, device, edge, button)
+      expect button == tell_her or remark(tab).split(',').list().size == 8
+      expect_answered(tab, device, button)
+      play(tab, ["Take back lesson 3"])
+    }
+  }
 }
