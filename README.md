@@ -70,6 +70,14 @@ These must always hold:
 - A game or an older save without it has the rules, letters and leads that it had before there was
   such a lesson.
 
+## In a small window
+
+These hold in any window from 320 by 568 up. "In sight" means wholly inside it, with nothing over it.
+
+- **After you give a lesson,** all of her answer is in sight, and so is the button that you pressed.
+  It's said once, beside the buttons or under them, and covers nothing. The page scrolls only as far
+  as that takes. While your list is empty, her remark is under the picture.
+
 ## Limits
 
 - She picks one question at a time, even where a smaller tree exists. With answers given at random,

@@ -45,8 +45,22 @@ pub action play(move: Move) {
   shown = @game else return
   if move is :use_lessons(_) and not await may_replace_lessons(shown) { return }
   play_in(shown, move)
-  if move is :go_on | :rewind { Window.scroll_to("top") }
+  show_outcome(move)
   await sleep(pause_between_moves)
+}
+
+// Scrolls to what the move did, which may be far from its button.
+fn show_outcome(move: Move) {
+  match move {
+    :go_on | :rewind => Window.scroll_to("top")
+    :teach(lesson) => {
+      pressed = if lesson is :staged(staged) { "answers-{staged.dilemma.name}" } else { "telling" }
+      // Her answer goes last, so that it's the one in sight if there's no room for both.
+      Window.scroll_into_view(pressed)
+      Window.scroll_into_view("iris")
+    }
+    else => {}
+  }
 }
 
 // Asks first, unless nothing would be lost.

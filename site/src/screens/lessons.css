@@ -1,5 +1,5 @@
-.spread { --picture-share: 1.32fr }
-figcaption { margin-top: 8px }
+.spread { --picture-share: 1.32fr; row-gap: 0.6rem }
+.iris, .answers, .telling { scroll-margin-block: 0.6rem }
 .contest { margin: 0.5rem 0.4rem 0.2rem; color: var(--faint-ink); font-size: 0.9rem; line-height: 1.35 }
 
 .props { display: grid; grid-template-columns: repeat(auto-fit, minmax(max(7.5rem, 30%), 1fr)); gap: 0.35rem }
@@ -89,6 +89,14 @@ small {
   border-radius: 10px;
   color: var(--faint-ink);
   font-style: italic;
+}
+
+/* Her answer to a lesson goes beside the buttons or under them, so that they fit one screen. */
+.spread > .is-answering { order: 1; align-self: end }
+
+@media (width >= 56rem) {
+  .spread { grid-template-rows: auto 1fr }
+  .spread > .sheet { grid-area: 1 / 2 / span 2 }
 }
 
 @media (width < 56rem) {

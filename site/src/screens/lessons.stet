@@ -26,11 +26,13 @@ pub view Lessons(game: Game) {
         orders={Orders.of(it => record.guess(game, it, @storm)?.answer)}
         is_staged={true}
       />
-      <figcaption>
-        <Remark words={lesson_remark(game)}/>
-        <p class="contest">{contest_rules}" Her decisions count, so teach her well."</p>
+      <figcaption class="contest">
+        {contest_rules}" Her decisions count, so teach her well."
       </figcaption>
     </figure>
+    <div id="iris" class="frame iris" class.is-answering={not game.lessons.is_empty()}>
+      <Remark words={lesson_remark(game)}/>
+    </div>
     <section class="sheet">
       <hgroup>
         <p class="eyebrow">"{left.with_noun("lesson", "lessons")} left before your train"</p>
@@ -54,7 +56,7 @@ pub view Lessons(game: Game) {
       for dilemma in Dilemma.all {
         <Answers game={game} storm={@storm} dilemma={dilemma}/>
       }
-      <div class="telling">
+      <div id="telling" class="telling">
         <span>"Or spend one on just telling her:"</span>
         <button
           disabled={not game.can_teach(:never_mind_the_goose)}
@@ -97,7 +99,7 @@ view Props(edit storm: Storm) {
 view Answers(game: Game, storm: Storm, dilemma: Dilemma) {
   hers = record.guess(game, dilemma, storm)?.answer
 
-  <div class="answers" role="group" aria-label={dilemma.question}>
+  <div id="answers-{dilemma.name}" class="answers" role="group" aria-label={dilemma.question}>
     for at, answer in [true, false] key at {
       lesson = Lesson.staged(Staged { storm, dilemma, answer })
       <button
