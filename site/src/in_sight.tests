@@ -1,11 +1,13 @@
 // What a press did is in sight, in any window from 320 by 568 up.
-import test_tabs { BrowserTab, css, open_blank_tab }
+import test_tabs { BrowserTab, css, in_row, open_blank_tab }
 import ./app
-import ./helpers { as_saved, play, remark, tell_her }
+import ./helpers { as_saved, play, remark, tell_her, use_them }
 import ./rules/almanac { Almanac, deal }
 import ./rules/dilemma { Dilemma }
 import ./rules/game { Game }
-import ./rules/samples { after_answers, after_close_season, back_with, gone_on, staged }
+import ./rules/samples {
+  after_answers, after_close_season, back_with, gone_on, home_with, lesson_in, retried, staged,
+}
 import ./rules/storm { Fact, Storm }
 
 with test_tabs
@@ -115,4 +117,21 @@ test "her longest answer is in sight with a button of any row, from either edge 
       play(tab, ["Take back lesson 3"])
     }
   }
+}
+
+fn expect_list_in_sight(tab: BrowserTab, device: Device, titles: List<Text>) {
+  expect tab.texts(css(".lesson b")) == titles
+  for title in titles { expect_in_sight(tab, device, css(".lesson", showing: title)) }
+  expect_in_sight(tab, device, "Go on vacation")
+}
+
+test "on a phone, the list and the way out are in sight once a try's lessons are used" {
+  set_time_limit(2m)
+  phone = phones[each(0, 1)]
+  game = retried(home_with([]), [lesson_in(2, :violet, true), lesson_in(4, :town, false)])
+  tab = open_on(phone, back_with(game, []))
+  play(tab, [in_row("Try 2", use_them)])
+  expect_list_in_sight(tab, phone, ["Lesson 1: Skimp", "Lesson 2: Paint for Sopping"])
+  play(tab, [tell_her, in_row("Try 1", use_them), "Replace my lessons"])
+  expect_list_in_sight(tab, phone, [])
 }
