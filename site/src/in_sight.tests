@@ -8,7 +8,7 @@ import ./rules/game { Game }
 import ./rules/samples {
   after_answers, after_close_season, back_with, gone_on, home_with, lesson_in, retried, staged,
 }
-import ./rules/storm { Fact, Storm }
+import ./rules/storm { Fact, Storm, Weekday }
 
 with test_tabs
 
@@ -134,4 +134,22 @@ test "on a phone, the list and the way out are in sight once a try's lessons are
   expect_list_in_sight(tab, phone, ["Lesson 1: Skimp", "Lesson 2: Paint for Sopping"])
   play(tab, [tell_her, in_row("Try 1", use_them), "Replace my lessons"])
   expect_list_in_sight(tab, phone, [])
+}
+
+test "the tallest list is in sight, whether or not it asked, and so is a short one after it" {
+  set_time_limit(5m)
+  device = devices[each(0..devices.size)]
+  var busiest = Storm {}
+  for fact in Fact.all { busiest.set(fact, true) }
+  days = [Weekday.wednesday, Weekday.thursday, Weekday.saturday]
+  tallest = days.map(day => staged(Storm { ..busiest, day }, :town, false))
+  game = retried(home_with(tallest), [lesson_in(2, :violet, true)])
+  is_asked = each(false, true)
+  tab = open_on(device, back_with(game, if is_asked { [:never_mind_the_goose] } else { [] }))
+
+  play(tab, [in_row("Try 1", use_them)])
+  if is_asked { play(tab, ["Replace my lessons"]) }
+  expect_list_in_sight(tab, device, List.filled_by(3, at => "Lesson {at + 1}: Paint for Sopping"))
+  play(tab, [in_row("Try 2", use_them)])
+  expect_list_in_sight(tab, device, ["Lesson 1: Skimp"])
 }
