@@ -123,6 +123,7 @@ fn expect_list_in_sight(tab: BrowserTab, device: Device, titles: List<Text>) {
   expect tab.texts(css(".lesson b")) == titles
   for title in titles { expect_in_sight(tab, device, css(".lesson", showing: title)) }
   expect_in_sight(tab, device, "Go on vacation")
+  expect tab.is_focused(css(".syllabus"))
 }
 
 test "on a phone, the list and the way out are in sight once a try's lessons are used" {
@@ -152,4 +153,17 @@ test "the tallest list is in sight, whether or not it asked, and so is a short o
   expect_list_in_sight(tab, device, List.filled_by(3, at => "Lesson {at + 1}: Paint for Sopping"))
   play(tab, [in_row("Try 2", use_them)])
   expect_list_in_sight(tab, device, ["Lesson 1: Skimp"])
+}
+
+test "a press that's ignored does no harm if another tab has left the lessons altogether" {
+  set_time_limit(2m)
+  game = back_with(home_with([]), [lesson_in(2, :violet, true)])
+  away = as_saved(gone_on(game, 1))
+  tab = open_on(smallest, game)
+  button = each("Replace my lessons", tell_her)
+  if button != tell_her { play(tab, [use_them]) }
+  tab.store(:local, "foreman", away, is_heard: button != tell_her)
+  play(tab, [button])
+  expect tab.stored(:local, "foreman") == away and tab.is_visible("Letter 1")
+  expect tab.count(css("dialog, [role=alert]")) == 0
 }

@@ -59,6 +59,11 @@ fn show_outcome(move: Move) {
       Window.scroll_into_view(pressed)
       Window.scroll_into_view("iris")
     }
+    :use_lessons(_) => {
+      // The focus comes too, or the next key would go to a button that's out of sight.
+      Window.focus("syllabus")
+      Window.scroll_into_view("syllabus")
+    }
     else => {}
   }
 }

@@ -117,7 +117,7 @@ view Answers(game: Game, storm: Storm, dilemma: Dilemma) {
 }
 
 view Syllabus(lessons: List<Lesson>) {
-  <div class="syllabus" tabindex="-1">
+  <div id="syllabus" class="syllabus" tabindex="-1">
     for at in 0..max_lessons {
       if lessons.get(at) is some(lesson) {
         <div class="lesson">
