@@ -167,3 +167,35 @@ test "a press that's ignored does no harm if another tab has left the lessons al
   expect tab.stored(:local, "foreman") == away and tab.is_visible("Letter 1")
   expect tab.count(css("dialog, [role=alert]")) == 0
 }
+
+const letter_tabs = css("[aria-label=Letters] [role=tab]")
+
+// Every tab of every row shows whole, and the page is no wider than its window.
+fn expect_whole_tabs(tab: BrowserTab, device: Device) {
+  for box in tab.bounding_boxes(css("[role=tab]")) {
+    expect box.x >= 0.0 and box.x + box.width <= F64(device.width)
+  }
+
+  expect not tab.overflows_horizontally(css("html, [role=tablist], [role=tab]"))
+}
+
+fn expect_open(tab: BrowserTab, device: Device, label: Str, title: Str) {
+  expect tab.texts(letter_tabs) == List.filled_by(5, at => "Letter {at + 1}")
+  expect tab.attribute(label, "aria-selected") == "true"
+    and tab.texts(css(".letter h2"))[0] == title
+  expect_whole_tabs(tab, device)
+}
+
+test "all five letters' tabs show whole on a narrow phone, on vacation and at home" {
+  set_time_limit(2m)
+  phone = Device { width: each(320, 360), height: 568 }
+  tab = open_on(phone, gone_on(after_close_season(), 4))
+  play(tab, ["Open the next letter"])
+  expect_open(tab, phone, "Letter 5", "The Big One")
+  play(tab, ["Take the train home"])
+  expect_open(tab, phone, "Letter 5", "The Big One")
+  tab.click("Letter 1")
+  expect_open(tab, phone, "Letter 1", "The Turnip Hail")
+  tab.click("Letter 5")
+  expect_open(tab, phone, "Letter 5", "The Big One")
+}
