@@ -6,7 +6,8 @@ import ./rules/almanac { Almanac, deal }
 import ./rules/dilemma { Dilemma }
 import ./rules/game { Game }
 import ./rules/samples {
-  after_answers, after_close_season, back_with, gone_on, home_with, lesson_in, retried, staged,
+  after_answers, after_close_season, back_with, gone_on, home_with, lesson_in, new_game, retried,
+  staged,
 }
 import ./rules/storm { Fact, Storm, Weekday }
 
@@ -198,4 +199,14 @@ test "all five letters' tabs show whole on a narrow phone, on vacation and at ho
   expect_open(tab, phone, "Letter 1", "The Turnip Hail")
   tab.click("Letter 5")
   expect_open(tab, phone, "Letter 5", "The Big One")
+}
+
+test "no tab on any screen is cut off, at any width" {
+  set_time_limit(5m)
+  games = [new_game(), after_close_season(), gone_on(after_close_season(), 5), home_with([])]
+  tab = open_on(Device { ..smallest, has_touch: each(true, false) }, games[each(0..games.size)])
+  for width in List.filled_by(16, at => 320 + 8 * at) + [600, 895, 896, 1400] {
+    tab.resize(width, smallest.height)
+    expect_whole_tabs(tab, Device { ..smallest, width })
+  }
 }
