@@ -79,6 +79,7 @@ These hold in any window from 320 by 568 up. "In sight" means wholly inside it, 
   as that takes. While your list is empty, her remark is under the picture.
 - **Once a try's lessons have replaced yours,** the list and "Go on vacation" are in sight, and the
   list has the keyboard's focus.
+- **Every letter's tab shows whole,** with its number and without a swipe, on vacation and at home.
 
 ## Limits
 

@@ -1,3 +1,5 @@
+/* Tabs that don't fit, as in a wider font, take a second line and don't scroll out of sight. */
+.letters { flex-wrap: wrap; row-gap: 0 }
 .panel { margin: 0.6rem 0 0; padding: 0 }
 
 .letter {
@@ -40,6 +42,11 @@ label { min-height: 24px; align-items: center; color: var(--faint-ink); font-siz
 
 @media (width < 56rem) {
   .letter { grid-template-columns: minmax(0, 1fr) }
+}
+
+@media (width < 26rem) {
+  .letters { column-gap: 0.85rem }
+  .letters :global([role="tab"]) { font-size: 0.88rem }
 }
 
 @media (prefers-reduced-motion: no-preference) {

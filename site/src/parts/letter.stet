@@ -20,6 +20,7 @@ pub view Correspondence(game: Game, newest: LetterNumber, children: view()) {
 
   <tabs.Tabs
     id="letters"
+    class="letters"
     aria-label="Letters"
     items={List.filled_by(newest + 1, at => Int(at))}
     selected={@chosen}
