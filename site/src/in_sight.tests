@@ -42,10 +42,11 @@ fn expect_in_sight(tab: BrowserTab, device: Device, target: Str) {
   expect box.y >= 0.0 and box.y + box.height <= F64(device.height)
   expect box.x >= 0.0 and box.x + box.width <= F64(device.width)
 
-  // This fails if something else is at the point. A test can't point at a disabled button, so
-  // `expect_answered` looks at what's near one.
+  // If something else is at a point, pointing there fails or scrolls. A test can't point at a
+  // disabled button, so `expect_answered` looks at what's near one.
   if tab.is_disabled(target) { return }
-  for y in [2.0, box.height - 2.0] { tab.point_at(target, box.width / 2.0, y) }
+  for y in [2.0, box.height / 2.0, box.height - 2.0] { tab.point_at(target, box.width / 2.0, y) }
+  expect tab.bounding_box(target) == box
 }
 
 type Edge = top | bottom
@@ -92,6 +93,17 @@ test "so is her answer to being told, and a long one after that" {
     == "Oh! I didn’t think you’d lay the violet on thick. "
       + "It must be because it was Monday, there was no kite and there was no goose."
   expect_answered(tab, phone, answer("Lay it on thick"))
+}
+
+test "her answer is clear of the notice that the game couldn't be saved" {
+  set_time_limit(2m)
+  tab = open_on(smallest, after_close_season())
+  tab.set_storage_full(true)
+  for button in [answer("Keep working"), tell_her] {
+    press_at(tab, smallest, :bottom, button)
+    expect tab.has_text(css("[role=alert]"), "couldn't be saved")
+    expect_answered(tab, smallest, button)
+  }
 }
 
 // Each of her nine cases for this dilemma differs from a plain Monday in one way, and has the other
