@@ -75,8 +75,8 @@ These must always hold:
 These hold in any window from 320 by 568 up. "In sight" means wholly inside it, with nothing over it.
 
 - **After you give a lesson,** all of her answer is in sight, and so is the button that you pressed.
-  It's said once, beside the buttons or under them, and covers nothing. The page scrolls only as far
-  as that takes. While your list is empty, her remark is under the picture.
+  It's said once, beside the buttons or under them, and covers nothing. While your list is empty,
+  her remark is under the picture.
 - **Once a try's lessons have replaced yours,** the list and "Go on vacation" are in sight, and the
   list has the keyboard's focus.
 - **Every letter's tab shows whole,** with its number and without a swipe, on vacation and at home.

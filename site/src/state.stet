@@ -55,9 +55,9 @@ fn show_outcome(move: Move) {
     :go_on | :rewind => Window.scroll_to("top")
     :teach(lesson) => {
       pressed = if lesson is :staged(staged) { "answers-{staged.dilemma.name}" } else { "telling" }
-      // Her answer goes last, so that it's the one in sight if there's no room for both.
-      Window.scroll_into_view(pressed)
+      // The button goes last, so that it can take back the room that's left under her answer.
       Window.scroll_into_view("iris")
+      Window.scroll_into_view(pressed)
     }
     :use_lessons(_) => {
       // The focus comes too, or the next key would go to a button that's out of sight.

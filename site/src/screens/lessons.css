@@ -1,5 +1,9 @@
 .spread { --picture-share: 1.32fr; row-gap: 0.6rem }
-.iris, .answers, .telling, .syllabus { scroll-margin-block: 0.6rem }
+.answers, .telling, .syllabus { scroll-margin-block: 0.6rem }
+
+/* This leaves room for the notice that a save has failed, which comes at the foot of the window. */
+.iris { scroll-margin-block: 0.6rem 4.5rem }
+
 .contest { margin: 0.5rem 0.4rem 0.2rem; color: var(--faint-ink); font-size: 0.9rem; line-height: 1.35 }
 
 .props { display: grid; grid-template-columns: repeat(auto-fit, minmax(max(7.5rem, 30%), 1fr)); gap: 0.35rem }
