@@ -91,6 +91,11 @@ These hold in any window from 320 by 568 up. "In sight" means wholly inside it, 
   storage.
 - A version of the page from before "Never mind the goose" can't read a game that this one has saved.
   A tab that's still running one plays on from its own game, and says that it can't save.
+- A save that was set aside as unreadable is never brought back, even by a page that could read it.
+- A second tap about half a second after the first counts as a press on whatever is then under the
+  finger.
+- The fit in a small window has been measured in one font, Liberation Serif. At 320 by 568 her longest
+  answer and the tallest list have little room to spare, so a wider font or larger text may cut them.
 - There's no limit on tries, and each one's lead is worked out as the list is drawn. That's hardly
   noticed with 100, and takes a few seconds with 1,000.
 
@@ -157,8 +162,12 @@ screen shows them truly, and that each button makes the right move, is only test
 
 **The page asks before it erases your season.** This is proved of all that you can press. Until you've
 said yes, nothing changes the weather, drops more than one answer, or loses or changes a try. This
-proof doesn't cover marks or lessons. What the question says, and the step that writes the save
+proof doesn't cover marks. What the question says, and the step that writes the save
 (`replace_shown`), are only tested. (app.stet)
+
+**It also asks before it drops a lesson that no try has,** unless you take a lesson back yourself. This
+too is proved of all that you can press. That it asks only then, the number that it gives, and that a
+yes replaces your list, are only tested. (app.stet)
 
 ### Only tested
 
@@ -173,6 +182,8 @@ proof doesn't cover marks or lessons. What the question says, and the step that 
 - **That a game without "Never mind the goose" goes as it did before.** untold.tests compares the
   trees, decisions, citations and leads of 500 games with a digest from the earlier version, and other
   tests open that version's saves. goose.tests plays the lesson on the page.
+- **What's in sight in a small window.** in_sight.tests measures her longest answer and the tallest
+  list in Chromium, at four widths and the least height, and every row of tabs at 20 widths.
 - **Rehearsing, and the drawings.** A test in Chromium checks that each crisis is clear of the
   rainbow. The color of the progress bar's arrows has only been looked at.
 - **Helpers that the claims share with the code:** how a storm answers a question, how far apart two
@@ -182,7 +193,7 @@ proof doesn't cover marks or lessons. What the question says, and the step that 
 - **Several tabs.** `replace_shown` drops a move or a new season if another tab has played on since
   it was asked for.
 - Her choice of questions, the homecoming's other figures, the rest of the weather, saving and
-  loading, the notice of an unreadable save, and the fit on a phone.
+  loading, the notice of an unreadable save, and the rest of the fit on a phone.
 
 ### Checked at run time
 
@@ -239,6 +250,7 @@ during the season, nor the homecoming before you're home.
 It uses Stet's look, icons, dialog, tabs and data_table. It leaves out tree_view, which is an outline
 to fold and select from, since a rule should be seen whole with its yes and no branches side by
 side. Those trees are too small to need zoomable, and a wide one scrolls. It has no toasts, tooltips
-or shortcuts, since Iris's remarks stay on the page and each move is one labeled button.
+or shortcuts, since Iris's remarks stay on the page, where they cover no button, and each move is
+one labeled button.
 The tries are a data_table, but the two ledgers aren't, since they're a bar of figures above every
 screen, with nothing to sort or select.

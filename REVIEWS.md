@@ -1,5 +1,8 @@
 # Reviews
 
+The owner has since answered all six questions below. The first three needed no change to the game,
+and the other three have been mended. README.md has today's rules and limits.
+
 ## 2027-01-08, of c8ee57b
 
 **No bug was found.** Everything here was tried on the built page, in Chromium.
