@@ -55,6 +55,7 @@ fn show_outcome(move: Move) {
     :go_on | :rewind => Window.scroll_to("top")
     :teach(lesson) => {
       pressed = if lesson is :staged(staged) { "answers-{staged.dilemma.name}" } else { "telling" }
+
       // The button goes last, so that it can take back the room that's left under her answer.
       Window.scroll_into_view("iris")
       Window.scroll_into_view(pressed)
