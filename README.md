@@ -48,6 +48,7 @@ These must always hold:
 - The same three answers in every storm, with no lessons, never win a prize on dealt weather.
 - Every listed try has just the lead and prize that you get by leaving with its lessons. None is
   changed or lost until you agree to start over.
+- Only a yes to "Start over?" erases your season or a try.
 - "Use these lessons" never loses a lesson that no try has, unless you agree to it.
 - Until you've first come home, nothing on the screen gives away a storm whose letter hasn't come.
 
@@ -161,8 +162,8 @@ screen shows them truly, and that each button makes the right move, is only test
   coincidence that's dealt holds in all seven storms. (game.stet, dilemma.stet, almanac.stet)
 
 **The page asks before it erases your season.** This is proved of all that you can press. Until you've
-said yes, nothing changes the weather, drops more than one answer, or loses or changes a try. This
-proof doesn't cover marks. What the question says, and the step that writes the save
+said yes to "Start over?", nothing changes the weather, drops more than one answer, or loses or changes
+a try. This proof doesn't cover marks. What else the question says, and the step that writes the save
 (`replace_shown`), are only tested. (app.stet)
 
 **It also asks before it drops a lesson that no try has,** unless you take a lesson back yourself. This

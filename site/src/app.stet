@@ -13,24 +13,28 @@ import ./state
 // No handler saves a game without the check that another tab hasn't played on.
 claim never uses Storage.set except [state.replace_shown]
 
-// Nobody loses their season without being asked. Any other save keeps its weather, and takes back
-// one answer at most.
+// Nobody loses their season without agreeing to start over, and a yes to another question won't do.
+// Any other save keeps its weather, and takes back one answer at most.
 claim before state.replace_shown(shown, next) {
   if shown is some(game)
       and (next.almanac != game.almanac or next.answers.size < game.answers.size - 1) {
-    dialog.confirm returned true
+    dialog.confirm(title: "Start over?") returned true
   }
 }
 
 // Nor does anyone lose a try, or have its season changed under it.
 claim before state.replace_shown(shown, next) {
-  if shown is some(game) and not next.keeps_tries_of(game) { dialog.confirm returned true }
+  if shown is some(game) and not next.keeps_tries_of(game) {
+    dialog.confirm(title: "Start over?") returned true
+  }
 }
 
-// Nor a lesson that no try has, unless they take it back themselves.
+// A lesson that no try has is lost only if they agree to that, or take it back themselves.
 claim before state.replace_shown(shown, next) {
   if shown is some(game) and not next.keeps_lessons_of(game) {
-    dialog.confirm returned true or any Game.play(_, move) returned _ { move is :cancel_lesson(_) }
+    dialog.confirm(title: "Start over?") returned true
+      or dialog.confirm(accept: "Replace my lessons") returned true
+      or any Game.play(_, move) returned _ { move is :cancel_lesson(_) }
   }
 }
 
