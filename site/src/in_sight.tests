@@ -1,7 +1,7 @@
 // What a press did is in sight, in any window from 320 by 568 up.
 import test_tabs { BrowserTab, css, in_row, open_blank_tab }
 import ./app
-import ./helpers { as_saved, play, remark, tell_her, use_them }
+import ./helpers { as_saved, play, remark, tell_her, tries, use_them }
 import ./rules/almanac { Almanac, deal }
 import ./rules/dilemma { Dilemma }
 import ./rules/game { Game }
@@ -51,12 +51,16 @@ fn expect_in_sight(tab: BrowserTab, device: Device, target: Str) {
 
 type Edge = top | bottom
 
-// Scrolls until the button is just inside this edge, or as near as the page goes, and presses it.
-fn press_at(tab: BrowserTab, device: Device, edge: Edge, button: Str) {
+// Scrolls until the button is just inside this edge, or as near as the page goes.
+fn scroll_to_edge(tab: BrowserTab, device: Device, edge: Edge, button: Str) {
   tab.hover(button)
   box = tab.bounding_box(button)
   wanted = if edge == :top { 1.0 } else { F64(device.height) - box.height - 1.0 }
   tab.scroll_by(button, 0.0, box.y - wanted)
+}
+
+fn press_at(tab: BrowserTab, device: Device, edge: Edge, button: Str) {
+  scroll_to_edge(tab, device, edge, button)
   play(tab, [button])
 }
 
@@ -166,6 +170,83 @@ test "the tallest list is in sight, whether or not it asked, and so is a short o
   expect_list_in_sight(tab, device, List.filled_by(3, at => "Lesson {at + 1}: Paint for Sopping"))
   play(tab, [in_row("Try 2", use_them)])
   expect_list_in_sight(tab, device, ["Lesson 1: Skimp"])
+}
+
+fn cross(number: Int) -> Text { "Take back lesson {number}" }
+
+fn seven_buttons() -> List<Text> {
+  Dilemma.all.flat_map(it => [true, false].map(is_yes => answer(it.order(is_yes)))) + [tell_her]
+}
+
+// Takes back a lesson with its cross at this edge. These are in sight both before and after.
+fn take_back(tab: BrowserTab, device: Device, edge: Edge, number: Int, buttons: [Text]) {
+  scroll_to_edge(tab, device, edge, cross(number))
+  for button in buttons { expect_in_sight(tab, device, button) }
+  play(tab, [cross(number)])
+  for button in buttons { expect_in_sight(tab, device, button) }
+}
+
+test "the seven buttons stay in sight when the only lesson is taken back, to be given again" {
+  set_time_limit(2m)
+  device = each(
+    phones[0],
+    phones[1],
+    Device { width: 895, height: 568 },
+    Device { width: 768, height: 1024 },
+    Device { width: 1280, height: 600, has_touch: false },
+  )
+  tab = open_on(device, after_close_season())
+  play(tab, [answer("Keep working")])
+  take_back(tab, device, :bottom, 1, seven_buttons())
+  expect tab.count(css(".lesson")) == 0
+  expect remark(tab)
+    == "Go and pack! I know just when to favor Gilding. The trick is to ask, “Is a kite flying?”"
+  picture = tab.bounding_box(css(".spread > figure"))
+  expect 0.0 <= tab.bounding_box(css(".iris")).y - picture.y - picture.height <= 16.0
+
+  play(tab, [answer("Keep working")])
+  expect remark(tab) == "I knew you’d work through supper. You’re very logical."
+  expect_answered(tab, device, answer("Keep working"))
+}
+
+test "they stay in sight when telling her is taken back" {
+  set_time_limit(2m)
+  phone = phones[each(0, 1)]
+  tab = open_on(phone, after_close_season())
+  play(tab, [tell_her])
+  expect tab.count(css(".told")) == 1
+  take_back(tab, phone, :bottom, 1, seven_buttons())
+  expect tab.count(css(".told")) == 0
+}
+
+test "the buttons that gave three lessons stay in sight as each is taken back" {
+  set_time_limit(2m)
+  phone = phones[each(0, 1)]
+  tab = open_on(phone, after_close_season())
+  buttons = [answer("Skimp"), answer("Keep working"), tell_her]
+  play(tab, [buttons[0], buttons[1], buttons[2]])
+  for number in [3, 1, 1] { take_back(tab, phone, :bottom, number, buttons) }
+  expect tab.count(css(".lesson")) == 0
+}
+
+test "the seven buttons stay in sight when a try's lesson is taken back, and nothing is asked" {
+  set_time_limit(2m)
+  phone = phones[each(0, 1)]
+  tab = open_on(phone, back_with(retried(home_with([]), [lesson_in(2, :violet, true)]), []))
+  before = (tries(tab), tab.texts(css(".taught")))
+  play(tab, [in_row("Try 2", use_them)])
+  take_back(tab, phone, :bottom, 1, seven_buttons())
+  expect tab.count(css(".lesson, dialog")) == 0
+  expect before.0.size == 2 and (tries(tab), tab.texts(css(".taught"))) == before
+}
+
+test "the way out stays in sight when the only lesson is taken back at the top of the window" {
+  set_time_limit(2m)
+  phone = phones[each(0, 1)]
+  tab = open_on(phone, after_close_season())
+  play(tab, [answer("Keep working")])
+  take_back(tab, phone, :top, 1, ["Go on vacation"])
+  expect tab.count(css(".lesson")) == 0
 }
 
 test "a press that's ignored does no harm if another tab has left the lessons altogether" {
