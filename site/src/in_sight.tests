@@ -1,15 +1,16 @@
 // What a press did is in sight, in any window from 320 by 568 up.
-import test_tabs { BrowserTab, css, in_row, open_blank_tab }
+import test_tabs { BoundingBox, BrowserTab, css, in_row, open_blank_tab, wait }
 import ./app
 import ./helpers { as_saved, play, remark, tell_her, tries, use_them }
 import ./rules/almanac { Almanac, deal }
 import ./rules/dilemma { Dilemma }
-import ./rules/game { Game }
+import ./rules/game { Game, Lesson }
 import ./rules/samples {
   after_answers, after_close_season, back_with, gone_on, home_with, lesson_in, new_game, retried,
   staged,
 }
 import ./rules/storm { Fact, Storm, Weekday }
+import ./state { pause_between_moves }
 
 with test_tabs
 
@@ -36,11 +37,14 @@ fn open_on(device: Device, game: Game) -> BrowserTab {
   tab
 }
 
+fn Device.holds(self, box: BoundingBox) -> Bool {
+  0.0 <= box.y <= F64(@height) - box.height and 0.0 <= box.x <= F64(@width) - box.width
+}
+
 // It's wholly inside the window, with nothing over it.
 fn expect_in_sight(tab: BrowserTab, device: Device, target: Str) {
   box = tab.bounding_box(target)
-  expect box.y >= 0.0 and box.y + box.height <= F64(device.height)
-  expect box.x >= 0.0 and box.x + box.width <= F64(device.width)
+  expect device.holds(box)
 
   // If something else is at a point, pointing there fails or scrolls. A test can't point at a
   // disabled button, so `expect_answered` looks at what's near one.
@@ -154,13 +158,17 @@ test "on a phone, the list and the way out are in sight once a try's lessons are
   expect_list_in_sight(tab, phone, [])
 }
 
+fn busiest_storm() -> Storm {
+  var storm = Storm {}
+  for fact in Fact.all { storm.set(fact, true) }
+  storm
+}
+
 test "the tallest list is in sight, whether or not it asked, and so is a short one after it" {
   set_time_limit(5m)
   device = devices[each(0..devices.size)]
-  var busiest = Storm {}
-  for fact in Fact.all { busiest.set(fact, true) }
   days = [Weekday.wednesday, Weekday.thursday, Weekday.saturday]
-  tallest = days.map(day => staged(Storm { ..busiest, day }, :town, false))
+  tallest = days.map(day => staged(Storm { ..busiest_storm(), day }, :town, false))
   game = retried(home_with(tallest), [lesson_in(2, :violet, true)])
   is_asked = each(false, true)
   tab = open_on(device, back_with(game, if is_asked { [:never_mind_the_goose] } else { [] }))
@@ -178,12 +186,17 @@ fn seven_buttons() -> List<Text> {
   Dilemma.all.flat_map(it => [true, false].map(is_yes => answer(it.order(is_yes)))) + [tell_her]
 }
 
-// Takes back a lesson with its cross at this edge. These are in sight both before and after.
+// Takes back a lesson with its cross at this edge. These are in sight before and after, and
+// haven't moved by as much as a pixel.
 fn take_back(tab: BrowserTab, device: Device, edge: Edge, number: Int, buttons: [Text]) {
   scroll_to_edge(tab, device, edge, cross(number))
   for button in buttons { expect_in_sight(tab, device, button) }
+  before = buttons.map(it => tab.bounding_box(it).y)
   play(tab, [cross(number)])
-  for button in buttons { expect_in_sight(tab, device, button) }
+  for at, button in buttons {
+    expect (tab.bounding_box(button).y - before[at]).abs() < 1.0
+    expect_in_sight(tab, device, button)
+  }
 }
 
 test "the seven buttons stay in sight when the only lesson is taken back, to be given again" {
@@ -249,14 +262,70 @@ test "the way out stays in sight when the only lesson is taken back at the top o
   expect tab.count(css(".lesson")) == 0
 }
 
+fn taught(take game: Game, lessons: [Lesson]) -> Game {
+  for lesson in lessons { game.play(:teach(lesson)) }
+  game
+}
+
+// Each is a game, and the number of the lesson to take back. Between them they empty the list of
+// its shortest and tallest lessons, shorten it, and free a lesson while her longest answer goes.
+fn lessons_to_take_back() -> List<(Game, Int)> {
+  longest = taught(before_longest_answer(:supper, true), [staged(Storm {}, :supper, true)])
+  [
+    (taught(after_close_season(), [:never_mind_the_goose]), 1),
+    (back_with(home_with([]), [staged(busiest_storm(), :town, false)]), 1),
+    (taught(after_close_season(), [lesson_in(2, :violet, true), :never_mind_the_goose]), 1),
+    (longest, 3),
+  ]
+}
+
+// Leaves the target within a pixel of this edge, or as near as the page goes.
+fn scroll_flush(tab: BrowserTab, device: Device, edge: Edge, target: Str) {
+  // A test's long scroll can overshoot, so a short one follows it.
+  for _ in 0..2 {
+    box = tab.bounding_box(target)
+    overhang = box.y + box.height - F64(device.height)
+    tab.scroll_by(css("main"), 0.0, if edge == :top { box.y.floor() } else { overhang.ceil() })
+  }
+
+  expect device.holds(tab.bounding_box(target))
+}
+
+test "wherever the page is scrolled to, taking back a lesson leaves in sight each button that was" {
+  set_time_limit(5m)
+  device = (devices + [Device { width: 600, height: 900 }])[each(0..=devices.size)]
+  (game, number) = lessons_to_take_back()[each(0..4)]
+  tab = open_on(device, game)
+  way_out = if game.lessons.size == 1 { ", .syllabus > .primary" } else { "" }
+  buttons = css(".answers button, .telling button{way_out}")
+  landmarks = [answer("Favor Gilding"), tell_her, css(".remark"), cross(number), "Go on vacation"]
+
+  // A key does the pressing, since that works even when the cross is out of sight.
+  for landmark in landmarks {
+    for edge in Edge.all {
+      tab.store(:local, "foreman", as_saved(game))
+      tab.focus(cross(number))
+      scroll_flush(tab, device, edge, landmark)
+      before = tab.bounding_boxes(buttons)
+      tab.press("enter")
+      wait(pause_between_moves)
+      expect tab.count(css(".lesson")) == game.lessons.size - 1
+      for at, after in tab.bounding_boxes(buttons) {
+        if device.holds(before[at]) { expect device.holds(after) }
+      }
+    }
+  }
+}
+
 test "a press that's ignored does no harm if another tab has left the lessons altogether" {
   set_time_limit(2m)
   game = back_with(home_with([]), [lesson_in(2, :violet, true)])
   away = as_saved(gone_on(game, 1))
   tab = open_on(smallest, game)
-  button = each("Replace my lessons", tell_her)
-  if button != tell_her { play(tab, [use_them]) }
-  tab.store(:local, "foreman", away, is_heard: button != tell_her)
+  button = each("Replace my lessons", tell_her, "Take back lesson 1")
+  is_asked = button == "Replace my lessons"
+  if is_asked { play(tab, [use_them]) }
+  tab.store(:local, "foreman", away, is_heard: is_asked)
   play(tab, [button])
   expect tab.stored(:local, "foreman") == away and tab.is_visible("Letter 1")
   expect tab.count(css("dialog, [role=alert]")) == 0
