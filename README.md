@@ -18,7 +18,7 @@ Chromium. The game is saved in the browser.
 
     stet run --watch    # serves it, and needs Node 22.15 or later
     stet prove          # proves the claims
-    stet test           # runs the tests, a few of which need Chromium
+    stet test           # runs the tests, some of which need Chromium
     stet release        # writes the site to site/dist
 
 ## The contest
@@ -77,7 +77,11 @@ These hold in any window from 320 by 568 up. "In sight" means wholly inside it, 
 
 - **After you give a lesson,** all of her answer is in sight, and so is the button that you pressed.
   It's said once, beside the buttons or under them, and covers nothing. While your list is empty,
-  her remark is under the picture.
+  her remark is under the picture, and needn't be in sight.
+- **Taking back a lesson never carries you away from the buttons.** Each of the six answers that was
+  in sight stays in sight, and so does "Never mind the goose". If that empties your list, so does
+  "Go on vacation". The page scrolls to hold the seven buttons where they were, or "Go on vacation"
+  if it empties the list with them all off the top of the window.
 - **Once a try's lessons have replaced yours,** the list and "Go on vacation" are in sight, and the
   list has the keyboard's focus.
 - **Every letter's tab shows whole,** with its number and without a swipe, on vacation and at home.
@@ -90,6 +94,8 @@ These hold in any window from 320 by 568 up. "In sight" means wholly inside it, 
   wasn't so.
 - Two tabs that save within a few milliseconds may lose a move, since the browser has no lock on its
   storage.
+- Your place is kept only in the tab where you take a lesson back. Another tab on the same game may
+  follow her remark up to the picture when the list empties.
 - A version of the page from before "Never mind the goose" can't read a game that this one has saved.
   A tab that's still running one plays on from its own game, and says that it can't save.
 - A save that was set aside as unreadable is never brought back, even by a page that could read it.
@@ -184,7 +190,8 @@ yes replaces your list, are only tested. (app.stet)
   trees, decisions, citations and leads of 500 games with a digest from the earlier version, and other
   tests open that version's saves. goose.tests plays the lesson on the page.
 - **What's in sight in a small window.** in_sight.tests measures her longest answer and the tallest
-  list in Chromium, at four widths and the least height, and every row of tabs at 20 widths.
+  list in Chromium, at four widths and the least height, and every row of tabs at 20 widths. It also
+  takes lessons back from four lists, in five windows, at ten scroll positions each.
 - **Rehearsing, and the drawings.** A test in Chromium checks that each crisis is clear of the
   rainbow. The color of the progress bar's arrows has only been looked at.
 - **Helpers that the claims share with the code:** how a storm answers a question, how far apart two
@@ -246,6 +253,7 @@ during the season, nor the homecoming before you're home.
 | art/ | The SVG valley, its people, the rainbow, the crises and the prizes |
 | parts/, screens/ | The views, each with its style sheet |
 | state.stet | The saved game |
+| place.stet | Keeping your place on the page when a lesson is taken back |
 | saves/ | Games that an older version saved, for the tests |
 
 It uses Stet's look, icons, dialog, tabs and data_table. It leaves out tree_view, which is an outline

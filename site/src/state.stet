@@ -2,6 +2,7 @@
 import json { Json }
 import storage
 import widgets/dialog
+import ./place
 import ./rules/almanac { deal }
 import ./rules/game { Game, Move }
 
@@ -44,8 +45,10 @@ pub action play(move: Move) {
   if start.running { return }
   shown = @game else return
   if move is :use_lessons(_) and not await may_replace_lessons(shown) { return }
+  held = if move is :cancel_lesson(_) { place.to_hold(shown.lessons.size == 1) } else { none }
   play_in(shown, move)
   show_outcome(move)
+  if held is some(spot) { await spot.restore() }
   await sleep(pause_between_moves)
 }
 
