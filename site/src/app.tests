@@ -2,7 +2,7 @@ import test_tabs { BrowserTab, css, open_tab, wait }
 import ./helpers { as_saved, drawn_tree, ledger, open_game, painted, play, remark }
 import ./rules/almanac { Almanac }
 import ./rules/game { Move, Objection }
-import ./rules/samples { after_season, gone_on, new_game, staged }
+import ./rules/samples { after_handwritten_season, gone_on, new_game, staged, taught }
 import ./rules/storm { Fact, Storm }
 
 with test_tabs
@@ -110,9 +110,8 @@ test "a tab that has fallen behind files no answer under a dilemma that it didn'
 }
 
 test "a tab that has fallen behind doesn't mark a decision that she no longer makes" {
-  tab = open_game(gone_on(after_season(), 3))
-  var retaught = after_season()
-  retaught.play(:teach(staged(Storm { goose: true }, :violet, true)))
+  tab = open_game(gone_on(after_handwritten_season(), 3))
+  retaught = taught(after_handwritten_season(), [staged(Storm { goose: true }, :violet, true)])
   fall_behind(tab, gone_on(retaught, 3))
   expect tab.texts(css(".report-violet b")) == ["lay the violet on thick"]
   tab.click(css(".report-violet input"))
@@ -123,14 +122,14 @@ test "a tab that has fallen behind doesn't mark a decision that she no longer ma
 
 test "a title page that has fallen behind doesn't erase the season that another tab began" {
   tab = open_tab("/")
-  fall_behind(tab, after_season())
+  fall_behind(tab, after_handwritten_season())
   play(tab, ["Start the season"])
-  expect tab.stored(:local, "foreman") == as_saved(after_season())
+  expect tab.stored(:local, "foreman") == as_saved(after_handwritten_season())
   expect tab.is_visible("Stage a lesson")
 }
 
 test "a question that was left open doesn't erase the season that another tab has begun since" {
-  first = open_game(after_season())
+  first = open_game(after_handwritten_season())
   second = open_tab("/")
   play(first, ["Start over"])
   play(second, ["Start over", "Start a new season", "Favor Gilding", "Skimp"])
@@ -140,7 +139,12 @@ test "a question that was left open doesn't erase the season that another tab ha
 
 test "a new season replaces just the game that was on show when it was asked for" {
   set_time_limit(2m)
-  shown = each(new_game(), after_season(), gone_on(after_season(), 3), gone_on(after_season(), 6))
+  shown = each(
+    new_game(),
+    after_handwritten_season(),
+    gone_on(after_handwritten_season(), 3),
+    gone_on(after_handwritten_season(), 6),
+  )
   var theirs = copy shown
   theirs.play(
     each(
@@ -188,7 +192,7 @@ test "a saved game that skipped its season isn't believed" {
 }
 
 test "a saved game with the same mark 20 times isn't believed" {
-  tab = open_game(gone_on(after_season(), 6))
+  tab = open_game(gone_on(after_handwritten_season(), 6))
   saved = tab.stored(:local, "foreman") else panic("it was just saved")
   times = each(1, 20)
   marks = List.filled(times, `{"letter":0,"dilemma":"town","answer":true}`).join(",")
@@ -246,7 +250,7 @@ test "every screen fits a phone, and a new letter is shown from its top" {
   tab.resize(360, 700)
   expect not tab.overflows_horizontally(css("html"))
 
-  later = open_game(after_season())
+  later = open_game(after_handwritten_season())
   later.resize(360, 700)
   for _ in 0..6 {
     expect not later.overflows_horizontally(css("html"))

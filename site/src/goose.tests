@@ -7,8 +7,10 @@ import ./helpers {
 }
 import ./rules/almanac { deal }
 import ./rules/dilemma { Dilemma }
-import ./rules/game { Game }
-import ./rules/samples { after_answers, after_close_season, home_with, lesson_in, staged }
+import ./rules/game { Game, Lesson }
+import ./rules/samples {
+  after_answers, after_season_of, after_winning_season, home_with, lesson_in, staged, taught,
+}
 import ./rules/storm { Storm }
 
 with test_tabs
@@ -17,13 +19,16 @@ const told = "I’ve been told to never mind the goose."
 
 // She asks about the goose for the town and for supper.
 fn after_goose_season() -> Game {
-  var game = Game(deal(8))
-  for storm in 1..=7 {
-    for it in [storm is not 2 | 6, storm is 3 | 6, storm is 1 | 2 | 6] { game.play(:answer(it)) }
-    game.play(:go_on)
-  }
+  after_season_of(deal(8), (number, _) => [
+    number is not 2 | 6,
+    number is 3 | 6,
+    number is 1 | 2 | 6,
+  ])
+}
 
-  game
+// Two lessons that have different answers, and that only the goose tells apart.
+fn twins() -> List<Lesson> {
+  [true, false].map(goose => staged(Storm { goose }, :violet, goose))
 }
 
 fn trees(tab: BrowserTab) -> List<Text> { Dilemma.all.map(it => drawn_tree(tab, it)) }
@@ -65,7 +70,7 @@ test "what she says of a lesson follows her rules, once telling her is taken bac
 }
 
 test "it counts for a lesson that's given before it or after it" {
-  tab = open_game(after_close_season())
+  tab = open_game(after_winning_season())
   play(tab, ["Rent due", "Flood", "Wedding"])
   teach(tab, "Stop for soup")
   before = trees(tab)
@@ -100,9 +105,7 @@ test "her picks follow the trees that she has once she's told" {
 }
 
 test "where only the goose tells two cases apart, she still asks about it, and says why" {
-  var game = after_close_season()
-  for goose in [true, false] { game.play(:teach(staged(Storm { goose }, :violet, goose))) }
-  tab = open_game(game)
+  tab = open_game(taught(after_winning_season(), twins()))
   play(tab, [tell_her])
   expect drawn_tree(tab, :violet).contains("(Is the goose here? Skimp:L1 Lay it on thick:L2)")
   expect tab.count(css(".overruled")) == 0 and remark(tab).ends_with("only the goose had changed!")
@@ -146,7 +149,7 @@ test "it counts as a lesson in a try, and outlasts a reload and going back" {
 
 test "it changes nothing if no tree asked about the goose, and a try without it is then better" {
   set_time_limit(2m)
-  tab = open_game(after_close_season())
+  tab = open_game(after_winning_season())
   before = trees(tab)
   play(tab, [tell_her])
   expect trees(tab) == before
@@ -199,8 +202,7 @@ test "an older save that has a lesson twice can have it as the third" {
 
 test "a tab that has missed another's telling her doesn't spend a second lesson on it" {
   tab = open_game(after_goose_season())
-  var ahead = after_goose_season()
-  ahead.play(:teach(:never_mind_the_goose))
+  ahead = taught(after_goose_season(), [:never_mind_the_goose])
   tab.store(:local, "foreman", as_saved(ahead), is_heard: false)
   play(tab, [tell_her])
   expect list(tab) == ["Lesson 1: Never mind the goose"]
@@ -209,8 +211,7 @@ test "a tab that has missed another's telling her doesn't spend a second lesson 
 
 test "the button, her note and the try fit a phone" {
   set_time_limit(2m)
-  twins = [true, false].map(goose => staged(Storm { goose }, :violet, goose))
-  tab = open_game(home_with(twins + [:never_mind_the_goose]))
+  tab = open_game(home_with(twins() + [:never_mind_the_goose]))
   tab.resize(320, 700)
   expect not tab.overflows_horizontally(css("html"))
   play(tab, [go_back])

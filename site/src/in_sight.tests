@@ -4,10 +4,10 @@ import ./app
 import ./helpers { as_saved, play, remark, tell_her, tries, use_them }
 import ./rules/almanac { Almanac, deal }
 import ./rules/dilemma { Dilemma }
-import ./rules/game { Game, Lesson }
+import ./rules/game { Game }
 import ./rules/samples {
-  after_answers, after_close_season, back_with, gone_on, home_with, lesson_in, new_game, retried,
-  staged,
+  after_answers, after_winning_season, back_with, gone_on, home_with, lesson_in, new_game, retried,
+  staged, taught,
 }
 import ./rules/storm { Fact, Storm, Weekday }
 import ./state { pause_between_moves }
@@ -80,7 +80,7 @@ fn expect_answered(tab: BrowserTab, device: Device, button: Str) {
 test "on a phone, her answer to a staged lesson is in sight, and so is its button" {
   set_time_limit(2m)
   phone = phones[each(0, 1)]
-  tab = open_on(phone, after_close_season())
+  tab = open_on(phone, after_winning_season())
   press_at(tab, phone, :bottom, answer("Keep working"))
   expect remark(tab) == "I knew you’d work through supper. You’re very logical."
   expect_answered(tab, phone, answer("Keep working"))
@@ -89,7 +89,7 @@ test "on a phone, her answer to a staged lesson is in sight, and so is its butto
 test "so is her answer to being told, and a long one after that" {
   set_time_limit(2m)
   phone = phones[each(0, 1)]
-  tab = open_on(phone, after_close_season())
+  tab = open_on(phone, after_winning_season())
   press_at(tab, phone, :bottom, tell_her)
   expect remark(tab)
     == "Never mind the goose? Very well. I won’t give it a thought, however it looks at me."
@@ -105,7 +105,7 @@ test "so is her answer to being told, and a long one after that" {
 
 test "her answer is clear of the notice that the game couldn't be saved" {
   set_time_limit(2m)
-  tab = open_on(smallest, after_close_season())
+  tab = open_on(smallest, after_winning_season())
   tab.set_storage_full(true)
   for button in [answer("Keep working"), tell_her] {
     press_at(tab, smallest, :bottom, button)
@@ -208,7 +208,7 @@ test "the seven buttons stay in sight when the only lesson is taken back, to be 
     Device { width: 768, height: 1024 },
     Device { width: 1280, height: 600, has_touch: false },
   )
-  tab = open_on(device, after_close_season())
+  tab = open_on(device, after_winning_season())
   play(tab, [answer("Keep working")])
   take_back(tab, device, :bottom, 1, seven_buttons())
   expect tab.count(css(".lesson")) == 0
@@ -225,7 +225,7 @@ test "the seven buttons stay in sight when the only lesson is taken back, to be 
 test "they stay in sight when telling her is taken back" {
   set_time_limit(2m)
   phone = phones[each(0, 1)]
-  tab = open_on(phone, after_close_season())
+  tab = open_on(phone, after_winning_season())
   play(tab, [tell_her])
   expect tab.count(css(".told")) == 1
   take_back(tab, phone, :bottom, 1, seven_buttons())
@@ -235,7 +235,7 @@ test "they stay in sight when telling her is taken back" {
 test "the buttons that gave three lessons stay in sight as each is taken back" {
   set_time_limit(2m)
   phone = phones[each(0, 1)]
-  tab = open_on(phone, after_close_season())
+  tab = open_on(phone, after_winning_season())
   buttons = [answer("Skimp"), answer("Keep working"), tell_her]
   play(tab, [buttons[0], buttons[1], buttons[2]])
   for number in [3, 1, 1] { take_back(tab, phone, :bottom, number, buttons) }
@@ -256,15 +256,10 @@ test "the seven buttons stay in sight when a try's lesson is taken back, and not
 test "the way out stays in sight when the only lesson is taken back at the top of the window" {
   set_time_limit(2m)
   phone = phones[each(0, 1)]
-  tab = open_on(phone, after_close_season())
+  tab = open_on(phone, after_winning_season())
   play(tab, [answer("Keep working")])
   take_back(tab, phone, :top, 1, ["Go on vacation"])
   expect tab.count(css(".lesson")) == 0
-}
-
-fn taught(take game: Game, lessons: [Lesson]) -> Game {
-  for lesson in lessons { game.play(:teach(lesson)) }
-  game
 }
 
 // Each is a game, and the number of the lesson to take back. Between them they empty the list of
@@ -272,9 +267,9 @@ fn taught(take game: Game, lessons: [Lesson]) -> Game {
 fn lessons_to_take_back() -> List<(Game, Int)> {
   longest = taught(before_longest_answer(:supper, true), [staged(Storm {}, :supper, true)])
   [
-    (taught(after_close_season(), [:never_mind_the_goose]), 1),
+    (taught(after_winning_season(), [:never_mind_the_goose]), 1),
     (back_with(home_with([]), [staged(busiest_storm(), :town, false)]), 1),
-    (taught(after_close_season(), [lesson_in(2, :violet, true), :never_mind_the_goose]), 1),
+    (taught(after_winning_season(), [lesson_in(2, :violet, true), :never_mind_the_goose]), 1),
     (longest, 3),
   ]
 }
@@ -352,7 +347,7 @@ fn expect_open(tab: BrowserTab, device: Device, label: Str, title: Str) {
 test "all five letters' tabs show whole on a narrow phone, on vacation and at home" {
   set_time_limit(2m)
   phone = Device { width: each(320, 360), height: 568 }
-  tab = open_on(phone, gone_on(after_close_season(), 4))
+  tab = open_on(phone, gone_on(after_winning_season(), 4))
   play(tab, ["Open the next letter"])
   expect_open(tab, phone, "Letter 5", "The Big One")
   play(tab, ["Take the train home"])
@@ -365,7 +360,7 @@ test "all five letters' tabs show whole on a narrow phone, on vacation and at ho
 
 test "no tab on any screen is cut off, at any width" {
   set_time_limit(5m)
-  games = [new_game(), after_close_season(), gone_on(after_close_season(), 5), home_with([])]
+  games = [new_game(), after_winning_season(), gone_on(after_winning_season(), 5), home_with([])]
   tab = open_on(Device { ..smallest, has_touch: each(true, false) }, games[each(0..games.size)])
   for width in List.filled_by(16, at => 320 + 8 * at) + [600, 895, 896, 1400] {
     tab.resize(width, smallest.height)

@@ -4,7 +4,7 @@ import test_tabs { BrowserTab, css }
 import ./app
 import ./helpers { drawn_tree, open_game, open_save, play }
 import ./rules/dilemma { Dilemma }
-import ./rules/samples { after_dealt_season }
+import ./rules/samples { after_losing_season }
 
 with test_tabs
 
@@ -37,7 +37,7 @@ fn let_stand(tab: BrowserTab) -> Text { tab.texts(css(".findings dd"))[0] }
 
 // The foreman gives no lesson, and marks the town and supper in letters 2 to 5.
 fn after_first_try() -> BrowserTab {
-  tab = open_game(after_dealt_season())
+  tab = open_game(after_losing_season())
   go_on(tab)
   for _ in 2..=5 {
     go_on(tab)
@@ -147,7 +147,7 @@ fn change_lessons(tab: BrowserTab, edit rng: Rng) {
 test "a decision arrives marked just if it's the one that was last objected to, on any try" {
   set_time_limit(5m)
   var rng = random.new(each(0..3))
-  tab = open_game(after_dealt_season())
+  tab = open_game(after_losing_season())
 
   // What she had done when each box was last ticked, in her letter's words.
   var diary = Map<(Int, Dilemma), Text>()

@@ -1,9 +1,9 @@
 // Games that were saved before a mark had an answer.
 import json
 import ./rules/dilemma { Dilemma }
-import ./rules/game { Game, LetterNumber, Staged }
+import ./rules/game { Game, Lesson, LetterNumber, Staged }
 import ./rules/record { is_shown }
-import ./rules/samples { after_season, gone_on, new_game }
+import ./rules/samples { after_handwritten_season, gone_on, new_game, taught }
 import ./state { Saved }
 
 // Every lesson was a staged one then, and didn't say so.
@@ -25,8 +25,7 @@ test "an older save opens as the game that it was, with each of its marks on sho
   lessons: List<Staged>,
   places: Set<(LetterNumber, Dilemma)>,
 ) {
-  var game = after_season()
-  for lesson in lessons { game.play(:teach(:staged(lesson))) }
+  var game = taught(after_handwritten_season(), lessons.map(it => Lesson.staged(it)))
   game = gone_on(game, each(0..=6))
   var marks = List<(LetterNumber, Dilemma)>()
   for place in places {
@@ -43,9 +42,9 @@ test "an older save opens as the game that it was, with each of its marks on sho
 expect read_older_save(new_game(), []) == new_game()
 
 test "an older save can't repeat a mark, or have one on a letter that hasn't come" {
-  two_letters = gone_on(after_season(), 2)
+  two_letters = gone_on(after_handwritten_season(), 2)
   expect read_older_save(two_letters, [(1, :town), (0, :town)]) is not none
   expect read_older_save(two_letters, [(1, :town), (0, :town), (1, :town)]) is none
   expect read_older_save(two_letters, [(2, :town)]) is none
-  expect read_older_save(after_season(), [(0, :town)]) is none
+  expect read_older_save(after_handwritten_season(), [(0, :town)]) is none
 }

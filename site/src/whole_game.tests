@@ -6,7 +6,7 @@ import ./app
 import ./helpers { open_game, painted, play }
 import ./rules/almanac { deal }
 import ./rules/game { Game }
-import ./rules/samples { after_season, gone_on, new_game }
+import ./rules/samples { after_handwritten_season, gone_on, new_game }
 
 with test_tabs
 
@@ -231,6 +231,9 @@ test "the drawn rules explain what was pressed, and every letter follows them" {
 
 test "no screen breaks under random clicks" {
   set_time_limit(5m)
-  games = [new_game(), after_season(), gone_on(after_season(), 3), gone_on(after_season(), 6)]
+  games = [
+    new_game(), after_handwritten_season(), gone_on(after_handwritten_season(), 3),
+    gone_on(after_handwritten_season(), 6),
+  ]
   open_game(games[each(0..4)]).run_random_steps(60)
 }

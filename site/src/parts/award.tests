@@ -4,7 +4,7 @@ import ../rules/almanac { deal }
 import ../rules/dilemma { Dilemma }
 import ../rules/game { Lesson }
 import ../rules/samples {
-  after_close_season, after_dealt_season, after_answers, gone_on, home_with, lesson_in,
+  after_answers, after_losing_season, after_winning_season, gone_on, home_with, lesson_in,
 }
 
 with test_tabs
@@ -63,7 +63,7 @@ test "copying Drabb ties with him, and he gloats" {
 }
 
 test "a lead can be below 0" {
-  tab = open_game(gone_on(after_dealt_season(), 6))
+  tab = open_game(gone_on(after_losing_season(), 6))
   expect tab.texts(css(".award h2, .next"))
     == ["Your lead is −4", "You’re 5 short of the Bronze Brush."]
 }

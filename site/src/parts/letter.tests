@@ -1,6 +1,6 @@
 import test_tabs { css }
 import ../helpers { changes, influence, open_game, open_save, play }
-import ../rules/samples { after_close_season, gone_on, home_with, lesson_in }
+import ../rules/samples { after_winning_season, gone_on, home_with, lesson_in, taught }
 
 with test_tabs
 
@@ -22,8 +22,7 @@ test "her letters say which answers the lessons changed, and the homecoming coun
 }
 
 test "a letter names the other answer as soon as it comes" {
-  var game = after_close_season()
-  game.play(:teach(lesson_in(2, :violet, true)))
+  game = taught(after_winning_season(), [lesson_in(2, :violet, true)])
   tab = open_game(gone_on(game, 2))
   expect tab.texts(css(".report-violet b")) == ["skimp on violet"]
   expect tab.texts(css(".second-thought")) == ["Without your lessons, I’d have laid it on thick."]

@@ -1,7 +1,7 @@
 import test_tabs { BrowserTab, css }
 import ../helpers { drabbs, ledger, open_game, play }
 import ../rules/almanac { deal }
-import ../rules/samples { after_close_season, after_answers, gone_on }
+import ../rules/samples { after_answers, after_winning_season, gone_on }
 
 with test_tabs
 
@@ -22,7 +22,7 @@ test "Drabb answers when the foreman does, and takes it back too" {
 }
 
 test "Drabb keeps pace with the newest letter, and goes back with the foreman" {
-  tab = open_game(after_close_season())
+  tab = open_game(after_winning_season())
   expect ledger(tab) == ["12", "21", "15"] and drabbs(tab) == ["14", "9", "9"]
   expect scores(tab) == ["12", "9"] and lowest(tab, "drabbs") == ["Good name", "Spirits"]
 

@@ -3,7 +3,7 @@ import ../helpers {
   as_saved, best_try, come_home, go_back, ledger, open_game, open_save, play, tries, use_them,
 }
 import ../rules/game { Game }
-import ../rules/samples { after_close_season, gone_on, home_with, lesson_in, retried, staged }
+import ../rules/samples { after_winning_season, gone_on, home_with, lesson_in, retried, staged }
 import ../rules/storm { Storm, Weekday }
 
 with test_tabs
@@ -22,7 +22,7 @@ const three_rows: List<Text> = [
 ]
 
 test "there's no try until the foreman has come home" {
-  tab = open_game(after_close_season())
+  tab = open_game(after_winning_season())
   expect tab.count(css(".tries")) == 0
   come_home(tab)
   expect tries(tab) == ["Try 1, 4, Silver Brush"] and this_try(tab) == ["This is Try 1"]
@@ -76,7 +76,7 @@ test "a tab that has fallen behind loses none of the tries that another has made
 }
 
 test "a try that one tab comes home from, and another goes back from, is listed once" {
-  first = open_game(gone_on(after_close_season(), 5))
+  first = open_game(gone_on(after_winning_season(), 5))
   second = open_tab("/")
   first.click("Take the train home")
   second.click(go_back)

@@ -1,6 +1,6 @@
 import ./almanac { deal }
 import ./game { Lesson }
-import ./samples { after_answers, gone_on }
+import ./samples { after_answers, gone_on, taught }
 
 test "what the lessons did is how the game differs from one that's played without them" (
   seed: Int,
@@ -9,7 +9,7 @@ test "what the lessons did is how the game differs from one that's played withou
 ) {
   var game = after_answers(deal(seed), answers), changed = 0
   plain = gone_on(game, 6)
-  for lesson in lessons { game.play(:teach(lesson)) }
+  game = taught(game, lessons)
   for letter in 0..vacation_length {
     game.play(:go_on)
     for it in Dilemma.all {

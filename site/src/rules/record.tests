@@ -1,6 +1,9 @@
 import ./almanac { deal }
 import ./game { Lesson, Objection, Staged }
-import ./samples { after_answers, after_season, gone_on, new_game, settle, staged }
+import ./samples {
+  after_answers, after_handwritten_season, after_season_of, gone_on, new_game, settle, staged,
+  taught,
+}
 
 fn questions(game: Game, dilemma: Dilemma) -> List<Text> {
   tree = rules(game, dilemma) else return []
@@ -14,14 +17,14 @@ test "she has no rule for a dilemma that she hasn't seen settled" {
 }
 
 test "the season's coincidences become her rules" {
-  expect questions(after_season(), :town) == ["Is there a flood?"]
-  expect questions(after_season(), :violet) == ["Is the goose here?"]
-  expect questions(after_season(), :supper) == ["Is it Tuesday?"]
+  expect questions(after_handwritten_season(), :town) == ["Is there a flood?"]
+  expect questions(after_handwritten_season(), :violet) == ["Is the goose here?"]
+  expect questions(after_handwritten_season(), :supper) == ["Is it Tuesday?"]
 }
 
 test "a lesson mends the rule that it's about, and no other" {
-  var game = after_season()
-  game.play(:teach(staged(Storm { day: :tuesday, goose: true }, :violet, true)))
+  lesson = staged(Storm { day: :tuesday, goose: true }, :violet, true)
+  game = taught(after_handwritten_season(), [lesson])
 
   expect questions(game, :violet) == ["Is the inspector here?"]
   expect questions(game, :supper) == ["Is it Tuesday?"]
@@ -30,13 +33,9 @@ test "a lesson mends the rule that it's about, and no other" {
 
 test "a slip that a lesson has overruled no longer shapes her rule" {
   // This foreman favors Gilding when the rent is due, and by mistake in the last storm too.
-  var game = new_game()
   almanac = new_game().almanac
-  for number, storm in almanac.season {
-    for answer in [storm.rent_due or number == 6, true, true] { game.play(:answer(answer)) }
-    game.play(:go_on)
-  }
-
+  var game =
+    after_season_of(almanac, (number, storm) => [storm.rent_due or number == 7, true, true])
   game.play(:teach(staged(almanac.season[6], :town, false)))
   expect questions(game, :town) == ["Is the rent due?"]
   for letter, storm in almanac.vacation {
@@ -46,7 +45,7 @@ test "a slip that a lesson has overruled no longer shapes her rule" {
 
 test "the ledger counts only the letters that have come" {
   expect Account.all.map(it => balance(new_game(), it)) == [5, 5, 5]
-  expect Account.all.map(it => balance(gone_on(after_season(), 1), it)) == [17, 12, 16]
+  expect Account.all.map(it => balance(gone_on(after_handwritten_season(), 1), it)) == [17, 12, 16]
 }
 
 test "the ledger agrees with plain bookkeeping, whatever the lessons and marks" (
@@ -68,7 +67,7 @@ test "the ledger agrees with plain bookkeeping, whatever the lessons and marks" 
     game.play(:go_on)
   }
 
-  for lesson in lessons { game.play(:teach(lesson)) }
+  game = taught(game, lessons)
   for letter, storm in almanac.vacation {
     game.play(:go_on)
     for it in Dilemma.all {
@@ -88,12 +87,7 @@ test "three lessons can teach any rule that goes by one fact" (
 ) {
   fact = if uses_first { dilemma.facts().0 } else { dilemma.facts().1 }
   almanac = deal(seed)
-  var game = Game(almanac)
-  for storm in almanac.season {
-    for _ in Dilemma.all { game.play(:answer(storm.has(fact))) }
-    game.play(:go_on)
-  }
-
+  var game = after_season_of(almanac, (_, storm) => List.filled(3, storm.has(fact)))
   for _ in 0..=3 {
     storm = almanac.vacation.first_where(it => guess(game, dilemma, it)?.answer != it.has(fact))
       else return
@@ -107,16 +101,12 @@ test "telling her adds no case, counts wherever it stands, and leaves no trace o
   answers: [Bool; 21],
   others: [Staged; 2],
 ) {
-  var never_told = after_answers(deal(seed), answers)
-  var told = copy never_told
-  for it in others { never_told.play(:teach(:staged(it))) }
+  season = after_answers(deal(seed), answers)
+  never_told = taught(season, others.map(it => Lesson.staged(it)))
   at = min(each(0..=2), never_told.lessons.size)
-  for it in never_told.lessons[..at] + [:never_mind_the_goose] + never_told.lessons[at..] {
-    told.play(:teach(it))
-  }
-
-  var told_last = copy never_told
-  told_last.play(:teach(:never_mind_the_goose))
+  var told =
+    taught(season, never_told.lessons[..at] + [:never_mind_the_goose] + never_told.lessons[at..])
+  told_last = taught(never_told, [:never_mind_the_goose])
   expect case_numbers(told)
     == case_numbers(never_told).map(it => if it < 7 + at { it } else { it + 1 })
   for it in Dilemma.all { expect questions(told, it) == questions(told_last, it) }

@@ -1,10 +1,31 @@
-// A game with weather that's written by hand, so that tests can work out what should happen.
+// Games for the tests to start from, and ways to play them on. Some have weather that's written by
+// hand, so that a test can work out what should happen, and the others have that of `deal(6)`.
 import ./almanac { Almanac, Coincidence, deal }
 import ./dilemma { Dilemma }
 import ./game { Game, Lesson, Staged }
 import ./storm { Storm }
 
-// All season, the goose comes with the inspector, and the crew is tired on Tuesdays.
+// Plays out a season, as far as the lessons. `answers` gives a storm's three from its number, which
+// is counted from 1, and its weather.
+pub fn after_season_of(almanac: Almanac, answers: fn(Int, Storm) -> List<Bool>) -> Game {
+  var game = Game(almanac)
+  for at, storm in almanac.season {
+    for answer in answers(at + 1, storm) { game.play(:answer(answer)) }
+    game.play(:go_on)
+  }
+
+  game
+}
+
+// Plays out a season with these answers, which begin again if they run out.
+pub fn after_answers(almanac: Almanac, answers: [Bool]) -> Game {
+  after_season_of(almanac, (number, _) => {
+    List.filled_by(3, at => answers[(3 * (number - 1) + at) % answers.size])
+  })
+}
+
+// This has the handwritten weather. All season, the goose comes with the inspector, and the crew is
+// tired on Tuesdays.
 pub fn new_game() -> Game {
   Game(Almanac {
     season: [
@@ -39,14 +60,23 @@ pub fn policy(storm: Storm, dilemma: Dilemma) -> Bool {
   }
 }
 
-pub fn after_season() -> Game {
-  var game = new_game()
-  for storm in new_game().almanac.season {
-    for dilemma in Dilemma.all { game.play(:answer(policy(storm, dilemma))) }
-    game.play(:go_on)
-  }
+// The handwritten weather, settled by `policy`. She asks about the flood for the town, but about
+// the goose for violet and about Tuesday for supper.
+pub fn after_handwritten_season() -> Game {
+  after_season_of(new_game().almanac, (_, storm) => Dilemma.all.map(it => policy(storm, it)))
+}
 
-  game
+// The weather of `deal(6)`, with a foreman who loses to Drabb & Sons by 4 unless a lesson changes
+// that. She asks "Is it Sunday?" for the town, where the foreman went by the rent, and "Is the
+// goose here?" for supper, where it was the wedding.
+pub fn after_losing_season() -> Game {
+  after_season_of(deal(6), (_, storm) => [storm.rent_due, storm.low_violet, storm.wedding])
+}
+
+// The weather of `deal(6)`, with a foreman who beats Drabb & Sons by 4 unless a lesson changes
+// that.
+pub fn after_winning_season() -> Game {
+  after_season_of(deal(6), (number, _) => [number is not 1 | 6, number == 3, number is 3..=5])
 }
 
 pub fn gone_on(take game: Game, times: Int) -> Game {
@@ -54,68 +84,31 @@ pub fn gone_on(take game: Game, times: Int) -> Game {
   game
 }
 
-// A dealt season, after which she asks "Is it Sunday?" for the town, where the foreman went by the
-// rent, and "Is the goose here?" for supper, where it was the wedding.
-pub fn after_dealt_season() -> Game {
-  almanac = deal(6)
-  var game = Game(almanac)
-  for storm in almanac.season {
-    for answer in [storm.rent_due, storm.low_violet, storm.wedding] { game.play(:answer(answer)) }
-    game.play(:go_on)
-  }
-
-  game
-}
-
-// Plays out a season with these answers, which begin again if they run out.
-pub fn after_answers(almanac: Almanac, answers: [Bool]) -> Game {
-  var game = Game(almanac)
-  for _ in 0..7 {
-    for _ in 0..3 {
-      game.play(:answer(answers[game.answers.size % answers.size]))
-    }
-
-    game.play(:go_on)
-  }
-
-  game
-}
-
-// The same weather, with a foreman who beats Drabb & Sons by 4 unless a lesson changes that.
-pub fn after_close_season() -> Game {
-  var game = Game(deal(6))
-  for storm in 1..=7 {
-    for answer in [storm is not 1 | 6, storm == 3, storm is 3..=5] { game.play(:answer(answer)) }
-    game.play(:go_on)
-  }
-
-  game
-}
-
 pub fn staged(storm: Storm, dilemma: Dilemma, answer: Bool) -> Lesson {
   :staged(Staged { storm, dilemma, answer })
 }
 
-// A lesson in the storm of one of that weather's letters, which are counted from 1.
+// A lesson in the storm of a letter of `deal(6)`. The letters are counted from 1.
 pub fn lesson_in(letter: Int, dilemma: Dilemma, answer: Bool) -> Lesson {
   staged(deal(6).vacation[letter - 1], dilemma, answer)
 }
 
-pub fn home_with(lessons: [Lesson]) -> Game {
-  var game = after_close_season()
-  for lesson in lessons { game.play(:teach(lesson)) }
-  gone_on(game, 6)
-}
-
-// Goes back from home, and leaves just these lessons on the list.
-pub fn back_with(take game: Game, lessons: [Lesson]) -> Game {
-  game.play(:rewind)
-  for _ in 0..3 { game.play(:cancel_lesson(0)) }
+pub fn taught(take game: Game, lessons: [Lesson]) -> Game {
   for lesson in lessons { game.play(:teach(lesson)) }
   game
 }
 
-// Goes back, and comes home again with just these lessons.
+// Comes home from the winning season with these lessons.
+pub fn home_with(lessons: [Lesson]) -> Game { gone_on(taught(after_winning_season(), lessons), 6) }
+
+// Goes back if the game is at home, and leaves just these lessons on the list.
+pub fn back_with(take game: Game, lessons: [Lesson]) -> Game {
+  game.play(:rewind)
+  for _ in 0..3 { game.play(:cancel_lesson(0)) }
+  taught(game, lessons)
+}
+
+// Does the same, and then comes home with them.
 pub fn retried(game: Game, lessons: [Lesson]) -> Game { gone_on(back_with(game, lessons), 6) }
 
 // Adds an answer to the purse, the good name and the spirits, without any of the game's own tables.

@@ -1,6 +1,6 @@
 import ./almanac { deal }
 import ./game { Lesson }
-import ./samples { after_answers, gone_on, staged }
+import ./samples { after_answers, gone_on, retried, staged }
 import ./storm { Storm }
 
 // Each try is given as its lead and how many lessons it had, from the first try on.
@@ -32,9 +32,7 @@ test "each try is listed with the lead that it came home with, and gets it again
 ) {
   var game = after_answers(deal(seed), answers), diary = List<Standing>()
   for plan in plans {
-    for _ in 0..3 { game.play(:cancel_lesson(0)) }
-    for lesson in plan { game.play(:teach(lesson)) }
-    game = gone_on(game, 6)
+    game = retried(game, plan)
     attempt = Try { lessons: game.lessons }
     if not diary.any(it => it.attempt == attempt) {
       diary.push(Standing { number: diary.size + 1, attempt, lead: lead(game) })

@@ -2,13 +2,15 @@ import test_tabs { css }
 import ../helpers { ledger, open_game, painted, play }
 import ../rules/almanac { Almanac }
 import ../rules/game { Game }
-import ../rules/samples { after_season, gone_on, new_game, staged }
+import ../rules/samples {
+  after_answers, after_handwritten_season, after_season_of, gone_on, new_game, staged, taught,
+}
 import ../rules/storm { Storm }
 
 with test_tabs
 
 test "the homecoming counts her decisions, and follows the marks on her letters" {
-  tab = open_game(gone_on(after_season(), 5))
+  tab = open_game(gone_on(after_handwritten_season(), 5))
   play(tab, [css(".report-supper input"), "Take the train home"])
   expect tab.texts(css(".findings dd")) == ["14", "10"]
 
@@ -24,8 +26,7 @@ test "the homecoming counts her decisions, and follows the marks on her letters"
 }
 
 test "it says which coincidence a lesson cured, and the lessons can be tried again" {
-  var game = after_season()
-  game.play(:teach(staged(Storm { goose: true }, :violet, true)))
+  game = taught(after_handwritten_season(), [staged(Storm { goose: true }, :violet, true)])
   tab = open_game(gone_on(game, 6))
   expect tab.texts(css(".findings dd")) == ["15", "5"]
   expect tab.texts(css(".coincidences p")) == [
@@ -40,20 +41,14 @@ test "it says which coincidence a lesson cured, and the lessons can be tried aga
 }
 
 test "a foreman who never takes the money comes home to an empty purse" {
-  var game = new_game()
-  for _ in 0..7 {
-    for _ in 0..3 { game.play(:answer(false)) }
-    game.play(:go_on)
-  }
-
-  tab = open_game(gone_on(game, 6))
+  tab = open_game(gone_on(after_answers(new_game().almanac, [false]), 6))
   expect tab.has_text(css(".affairs"), "The purse is empty")
   play(tab, ["Play another season", "Start a new season"])
   expect tab.is_visible("Storm 1 of 7") and ledger(tab) == ["5", "5", "5"]
 }
 
 test "one stray press doesn't erase a finished game" {
-  tab = open_game(gone_on(after_season(), 5))
+  tab = open_game(gone_on(after_handwritten_season(), 5))
   play(tab, ["Take the train home", "Play another season"])
   expect tab.has_text(css("dialog"), "This season will be lost")
   tab.reload()
@@ -63,18 +58,13 @@ test "one stray press doesn't erase a finished game" {
 // Nothing is going on in any storm but the first. The foreman always favors Gilding, never skimps,
 // and works late in just the first few, so Iris always stops for soup.
 fn home_after(first: Storm, late_nights: Int) -> Game {
-  var game = Game(Almanac {
+  almanac = Almanac {
     season: [first] + List.filled(6, Storm {}),
     vacation: List.filled(5, Storm {}),
     coincidences: [],
-  })
-
-  for storm in 0..7 {
-    for answer in [true, false, storm < late_nights] { game.play(:answer(answer)) }
-    game.play(:go_on)
   }
 
-  gone_on(game, 6)
+  gone_on(after_season_of(almanac, (number, _) => [true, false, number <= late_nights]), 6)
 }
 
 test "a balance of 0 isn't in the red" {

@@ -1,14 +1,16 @@
 import test_tabs { BrowserTab, css }
 import ../helpers { drawn_tree, ledger, open_game, open_save, painted, play, remark, teach }
 import ../rules/dilemma { Dilemma }
-import ../rules/samples { after_close_season, after_dealt_season, after_season, home_with }
+import ../rules/samples {
+  after_handwritten_season, after_losing_season, after_winning_season, home_with,
+}
 
 with test_tabs
 
 fn her_picks(tab: BrowserTab) -> List<Text> { tab.texts(css(".answers button:has(small) .order")) }
 
 test "props show what she would do, and a lesson cures her of the goose" {
-  tab = open_game(after_season())
+  tab = open_game(after_handwritten_season())
   expect remark(tab).ends_with("skimp on violet. The trick is to ask, “Is the goose here?”")
   expect her_picks(tab) == ["Favor Gilding", "Skimp", "Keep working"]
   tab.click("Goose")
@@ -31,7 +33,7 @@ test "props show what she would do, and a lesson cures her of the goose" {
 }
 
 test "a lesson that contradicts a storm overrules it, and she says so" {
-  tab = open_game(after_season())
+  tab = open_game(after_handwritten_season())
   play(tab, ["Rent due", "Violet low"])
   teach(tab, "Paint for Sopping")
   expect remark(tab)
@@ -42,7 +44,7 @@ test "a lesson that contradicts a storm overrules it, and she says so" {
 }
 
 test "there are three lessons, and one that's taken back is forgotten" {
-  tab = open_game(after_season())
+  tab = open_game(after_handwritten_season())
   before = drawn_tree(tab, :town)
   for order in ["Paint for Sopping", "Skimp", "Keep working"] { teach(tab, order) }
   expect tab.count(css(".answers button:disabled")) == 6 and drawn_tree(tab, :town) != before
@@ -57,14 +59,14 @@ test "the lesson that's taken back is the one whose button was pressed" {
     ("Take back lesson 2", "Lesson 1: Paint for Sopping, Lesson 2: Keep working"),
     ("Take back lesson 3", "Lesson 1: Paint for Sopping, Lesson 2: Skimp"),
   )
-  tab = open_game(after_season())
+  tab = open_game(after_handwritten_season())
   for order in ["Paint for Sopping", "Skimp", "Keep working"] { teach(tab, order) }
   play(tab, [button])
   expect tab.texts(css(".lesson b")).join(", ") == left
 }
 
 test "taking back a lesson restores the one that it overruled" {
-  tab = open_game(after_season())
+  tab = open_game(after_handwritten_season())
   for order in ["Lay it on thick", "Skimp"] { teach(tab, order) }
   expect her_picks(tab)[1] == "Skimp" and tab.texts(css(".overruled s")) == ["Lesson 1"]
   play(tab, ["Take back lesson 2"])
@@ -76,7 +78,7 @@ fn disabled_orders(tab: BrowserTab) -> List<Text> {
 }
 
 test "a lesson on the list can't be pressed again, even if it's overruled, until it's taken back" {
-  tab = open_game(after_dealt_season())
+  tab = open_game(after_losing_season())
   tab.click("Rent due")
   for order in ["Favor Gilding", "Paint for Sopping"] { teach(tab, order) }
   expect disabled_orders(tab) == ["Favor Gilding", "Paint for Sopping"]
@@ -105,7 +107,7 @@ test "an older save that has a lesson twice keeps both, and can be played on" {
 }
 
 test "what she saw has each lesson, until it's taken back" {
-  tab = open_game(after_season())
+  tab = open_game(after_handwritten_season())
   teach(tab, "Stop for soup")
   tab.click("Kite")
   tab.type("Weekday", "Thursday")
@@ -120,7 +122,7 @@ test "what she saw has each lesson, until it's taken back" {
 }
 
 test "what she saw sorts its days as the week goes, and its cases as they happened" {
-  tab = open_game(after_season())
+  tab = open_game(after_handwritten_season())
   teach(tab, "Skimp")
   play(tab, ["What she saw", "Day"])
   expect tab.texts(css("tbody td:nth-child(2)"))
@@ -134,7 +136,7 @@ fn stakes(tab: BrowserTab, dilemma: Dilemma) -> List<Text> {
 }
 
 test "the buttons show the staged storm's stakes, and there's no letter to rehearse at first" {
-  tab = open_game(after_close_season())
+  tab = open_game(after_winning_season())
   expect tab.count(css(".rehearsals")) == 0
   expect stakes(tab, :town) == ["Purse +2", "Spirits −1", "Spirits +1", "Purse −2"]
   tab.click("Rent due")

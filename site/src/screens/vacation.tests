@@ -2,14 +2,14 @@ import test_tabs { BrowserTab, css }
 import ../helpers { ledger, open_game, painted, play }
 import ../rules/dilemma { Dilemma }
 import ../rules/game { StormNumber }
-import ../rules/samples { after_season, gone_on, new_game, staged }
+import ../rules/samples { after_handwritten_season, after_season_of, gone_on, new_game, staged }
 
 with test_tabs
 
 fn deeds(tab: BrowserTab) -> List<Text> { tab.texts(css(".report b")) }
 
 test "her letters follow her rules, cite the closest cases and move the ledger" {
-  tab = open_game(after_season())
+  tab = open_game(after_handwritten_season())
   play(tab, ["Go on vacation"])
   expect deeds(tab) == ["favor Gilding", "skimp on violet", "work through supper"]
   expect painted(tab, ".drawing") == [true, true, true] and ledger(tab) == ["17", "12", "16"]
@@ -37,7 +37,7 @@ test "her letters follow her rules, cite the closest cases and move the ledger" 
 }
 
 test "all five letters come before the train, and their drawings hang at home" {
-  tab = open_game(after_season())
+  tab = open_game(after_handwritten_season())
   var captions = List<Text>()
   for letter in 0..5 {
     play(tab, [if letter == 0 { "Go on vacation" } else { "Open the next letter" }])
@@ -49,7 +49,7 @@ test "all five letters come before the train, and their drawings hang at home" {
 }
 
 test "an earlier letter can be read again, and keeps its marks" {
-  tab = open_game(gone_on(after_season(), 2))
+  tab = open_game(gone_on(after_handwritten_season(), 2))
   tab.click(css(".report-violet input"))
   tab.click("Letter 1")
   expect not tab.is_checked(css(".report-violet input")) and ledger(tab) == ["16", "5", "20"]
@@ -64,12 +64,7 @@ test "an earlier letter can be read again, and keeps its marks" {
 }
 
 test "she doesn't write that you always do what you once didn't" {
-  var game = new_game()
-  for storm in 0..7 {
-    for answer in [storm != 0, true, true] { game.play(:answer(answer)) }
-    game.play(:go_on)
-  }
-
+  var game = after_season_of(new_game().almanac, (number, _) => [number != 1, true, true])
   game.play(:teach(staged(game.almanac.season[0], :town, true)))
   tab = open_game(gone_on(game, 1))
   expect tab.texts(css(".overruled s")) == ["Storm 1"]
@@ -87,15 +82,10 @@ test "she writes that you always do something just if she never saw you do other
   set_time_limit(5m)
 
   // The foreman has one answer for each dilemma, but slips now and then, and may put a slip right.
-  var game = new_game()
-  for number in 0..7 {
-    for dilemma in Dilemma.all {
-      has_slipped = slips.any(it => it.0 == number and it.1 == dilemma)
-      game.play(:answer(answers[Int(dilemma)] != has_slipped))
-    }
-
-    game.play(:go_on)
-  }
+  var game = after_season_of(new_game().almanac, (number, _) => Dilemma.all.map(dilemma => {
+    has_slipped = slips.any(it => it.0 + 1 == number and it.1 == dilemma)
+    answers[Int(dilemma)] != has_slipped
+  }))
 
   for (number, dilemma, is_put_right) in slips {
     if not is_put_right { continue }

@@ -1,7 +1,7 @@
 import test_tabs { css, open_tab }
 import ../helpers { as_saved, open_game, open_save, play }
 import ../rules/prize { Prize }
-import ../rules/samples { after_season, new_game }
+import ../rules/samples { after_handwritten_season, new_game }
 
 with test_tabs
 
@@ -35,7 +35,7 @@ test "a tab that's in the middle of a game plays on if the save is spoiled, and 
 }
 
 test "the title page and the lessons explain the contest, with the lead that each prize needs" {
-  tab = if each(true, false) { open_tab("/") } else { open_game(after_season()) }
+  tab = if each(true, false) { open_tab("/") } else { open_game(after_handwritten_season()) }
   [rules] = tab.texts(css(".contest")) else panic("it isn't explained once")
   expect rules.contains("Drabb & Sons") and rules.contains("lowest account")
   expect rules.words().list().filter_map(it => it.to_int()) == Prize.all.map(it => it.least_lead)
