@@ -1,5 +1,7 @@
 import test_tabs { BrowserTab, css, open_tab, wait }
-import ./helpers { as_saved, drawn_tree, ledger, open_game, painted, play, remark }
+import ./helpers {
+  as_saved, drawn_tree, fall_behind, go_on, ledger, open_game, painted, play, remark,
+}
 import ./rules/almanac { Almanac }
 import ./rules/game { Move, Objection }
 import ./rules/samples { after_handwritten_season, gone_on, new_game, staged, taught }
@@ -88,11 +90,6 @@ test "two tabs play the same game" {
   second.click("Skimp")
   wait(1s)
   expect ledger(first) == ["12", "3", "4"] and first.screen() == second.screen()
-}
-
-// Another tab saves this game, and this one misses it, as it would if it were frozen.
-fn fall_behind(tab: BrowserTab, game: Game) {
-  tab.store(:local, "foreman", as_saved(game), is_heard: false)
 }
 
 test "a tab that has fallen behind files no answer under a dilemma that it didn't show" {
@@ -254,7 +251,7 @@ test "every screen fits a phone, and a new letter is shown from its top" {
   later.resize(360, 700)
   for _ in 0..6 {
     expect not later.overflows_horizontally(css("html"))
-    play(later, [css("main .primary")])
+    go_on(later)
     expect later.bounding_box(css("h1")).y >= 0.0
   }
 

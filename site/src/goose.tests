@@ -2,8 +2,8 @@
 import test_tabs { BrowserTab, css, in_row }
 import ./app
 import ./helpers {
-  as_saved, best_try, changes, come_home, drawn_tree, go_back, influence, ledger, open_game,
-  open_save, play, remark, teach, tell_her, tries,
+  as_saved, best_try, changes, come_home, drawn_tree, fall_behind, go_back, go_on, influence,
+  ledger, lessons_in_full, open_game, open_save, play, remark, teach, tell_her, tries,
 }
 import ./rules/almanac { deal }
 import ./rules/dilemma { Dilemma }
@@ -33,15 +33,13 @@ fn twins() -> List<Lesson> {
 
 fn trees(tab: BrowserTab) -> List<Text> { Dilemma.all.map(it => drawn_tree(tab, it)) }
 
-fn list(tab: BrowserTab) -> List<Text> { tab.texts(css(".lesson b, .lesson li")) }
-
 test "telling her spends a lesson and clears her trees of the goose, until it's taken back" {
   tab = open_game(after_goose_season())
   before = trees(tab)
   expect before.map(it => it.starts_with("(Is the goose here?")) == [true, false, true]
   expect tab.count(css(".told")) == 0
   play(tab, ["Goose", tell_her])
-  expect list(tab) == ["Lesson 1: Never mind the goose"] and tab.is_disabled(tell_her)
+  expect lessons_in_full(tab) == ["Lesson 1: Never mind the goose"] and tab.is_disabled(tell_her)
   expect tab.is_visible("2 lessons left before your train") and ledger(tab) == ["16", "14", "17"]
   expect trees(tab) == [
     "(Is there a flood? (Is it Friday? Favor Gilding:4 Paint for Sopping:2,6) Favor Gilding:1,3,5,7)",
@@ -84,7 +82,7 @@ test "it counts for a lesson that's given before it or after it" {
   expect trees(tab)[2] == "(Is the crew tired? Stop for soup:1,2,6,7 {rested.replace("L1", "L2")})"
   expect remark(tab)
     .ends_with("It must be because the crew wasn’t tired, it was Monday and the rent was due.")
-  for _ in 0..3 { play(tab, [css("main .primary")]) }
+  for _ in 0..3 { go_on(tab) }
   expect tab.texts(css(".report-supper button")) == ["Lesson 2"]
     and tab.texts(css(".told")) == [told]
   tab.click(css(".report-supper button"))
@@ -139,9 +137,9 @@ test "it counts as a lesson in a try, and outlasts a reload and going back" {
     == ["Without your lessons, I’d have stopped for soup."]
 
   play(tab, [go_back])
-  expect list(tab) == ["Lesson 1: Never mind the goose"]
+  expect lessons_in_full(tab) == ["Lesson 1: Never mind the goose"]
   play(tab, [in_row("Try 1", "Use these lessons")])
-  expect list(tab) == [] and trees(tab) == before
+  expect lessons_in_full(tab) == [] and trees(tab) == before
   play(tab, [in_row("Try 2", "Use these lessons")])
   come_home(tab)
   expect tab.is_visible("This is Try 2") and tries(tab) == both
@@ -193,7 +191,7 @@ const repeated_lesson: [u8] = embed "saves/repeated_lesson.json"
 test "an older save that has a lesson twice can have it as the third" {
   tab = open_save(repeated_lesson.utf8_lossy())
   play(tab, [tell_her])
-  expect list(tab).last() == "Lesson 3: Never mind the goose"
+  expect lessons_in_full(tab).last() == "Lesson 3: Never mind the goose"
   expect tab.texts(css(".rule-supper .question")) == ["Is there a wedding?"]
   come_home(tab)
   expect ledger(tab) == ["29", "14", "5"] and tab.texts(css(".findings dd"))[1] == "0"
@@ -203,9 +201,9 @@ test "an older save that has a lesson twice can have it as the third" {
 test "a tab that has missed another's telling her doesn't spend a second lesson on it" {
   tab = open_game(after_goose_season())
   ahead = taught(after_goose_season(), [:never_mind_the_goose])
-  tab.store(:local, "foreman", as_saved(ahead), is_heard: false)
+  fall_behind(tab, ahead)
   play(tab, [tell_her])
-  expect list(tab) == ["Lesson 1: Never mind the goose"]
+  expect lessons_in_full(tab) == ["Lesson 1: Never mind the goose"]
   expect tab.stored(:local, "foreman") == as_saved(ahead)
 }
 

@@ -1,3 +1,4 @@
+// Ways for a test to open the page, press its buttons and read it back.
 import json
 import test_tabs { BrowserTab, css, open_blank_tab, wait }
 import ./rules/dilemma { Dilemma }
@@ -7,6 +8,7 @@ import ./state { Saved, pause_between_moves }
 pub const tell_her = css(".telling button", text: "Never mind the goose")
 pub const go_back = "Go back and try other lessons"
 pub const use_them = "Use these lessons"
+pub const apology = "Your saved game couldn’t be read, so you’ll have to start a new season."
 
 pub fn as_saved(game: Game) -> Text { json.encode(Saved { game }) }
 
@@ -20,6 +22,11 @@ pub fn open_save(text: Str) -> BrowserTab {
   tab
 }
 
+// Another tab saves this game, and this one misses it, as it would if it were frozen.
+pub fn fall_behind(tab: BrowserTab, game: Game) {
+  tab.store(:local, "foreman", as_saved(game), is_heard: false)
+}
+
 // Presses each button in turn, at a person's pace.
 pub fn play(tab: BrowserTab, labels: [Str]) {
   for label in labels {
@@ -29,6 +36,27 @@ pub fn play(tab: BrowserTab, labels: [Str]) {
 }
 
 pub fn teach(tab: BrowserTab, order: Str) { play(tab, [css(".answers .order", text: order)]) }
+
+// Goes to the next storm, the lessons, the next letter or home.
+pub fn go_on(tab: BrowserTab) { play(tab, [css("main .primary")]) }
+
+pub fn say_yes_all_season(tab: BrowserTab) {
+  for _ in 0..7 {
+    for _ in 0..3 { play(tab, [css(".choices .yes")]) }
+    go_on(tab)
+  }
+}
+
+// Goes from the lessons to the homecoming.
+pub fn come_home(tab: BrowserTab) {
+  for _ in 0..6 { go_on(tab) }
+}
+
+// The lessons on the list, as in "Lesson 1: Skimp".
+pub fn lesson_titles(tab: BrowserTab) -> List<Text> { tab.texts(css(".lesson b")) }
+
+// The same, with the weekday and the facts of each staged storm after its title.
+pub fn lessons_in_full(tab: BrowserTab) -> List<Text> { tab.texts(css(".lesson b, .lesson li")) }
 
 pub fn ledger(tab: BrowserTab) -> List<Text> { tab.texts(css(".ours .ledger dd")) }
 
@@ -58,10 +86,6 @@ fn drawn_branch(tab: BrowserTab, branch: Str) -> Text {
   }
 
   "{tab.texts(css("{branch} b"))[0]}:{tab.texts(css("{branch} .case")).join(",")}"
-}
-
-pub fn come_home(tab: BrowserTab) {
-  for _ in 0..6 { play(tab, [css("main .primary")]) }
 }
 
 // Each row, as in "Try 2, 8, Golden Brush".

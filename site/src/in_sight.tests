@@ -1,7 +1,7 @@
 // What a press did is in sight, in any window from 320 by 568 up.
 import test_tabs { BoundingBox, BrowserTab, css, in_row, open_blank_tab, wait }
 import ./app
-import ./helpers { as_saved, play, remark, tell_her, tries, use_them }
+import ./helpers { as_saved, lesson_titles, play, remark, tell_her, tries, use_them }
 import ./rules/almanac { Almanac, deal }
 import ./rules/dilemma { Dilemma }
 import ./rules/game { Game }
@@ -141,7 +141,7 @@ test "her longest answer is in sight with a button of any row, from either edge 
 }
 
 fn expect_list_in_sight(tab: BrowserTab, device: Device, titles: List<Text>) {
-  expect tab.texts(css(".lesson b")) == titles
+  expect lesson_titles(tab) == titles
   for title in titles { expect_in_sight(tab, device, css(".lesson", showing: title)) }
   expect_in_sight(tab, device, "Go on vacation")
   expect tab.is_focused(css(".syllabus"))

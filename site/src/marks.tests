@@ -2,17 +2,15 @@
 import random { Rng }
 import test_tabs { BrowserTab, css }
 import ./app
-import ./helpers { drawn_tree, open_game, open_save, play }
+import ./helpers {
+  drawn_tree, go_back, go_on, open_game, open_save, play, say_yes_all_season, teach,
+}
 import ./rules/dilemma { Dilemma }
 import ./rules/samples { after_losing_season }
 
 with test_tabs
 
-const go_back = "Go back and try other lessons"
 const first_marks: List<Text> = ["", "town supper", "town supper", "town supper", "town supper"]
-
-// Leaves for the seaside, opens the next letter or takes the train home.
-fn go_on(tab: BrowserTab) { play(tab, [css("main .primary")]) }
 
 fn checkbox(dilemma: Dilemma) -> Text { css(".report-{dilemma.name} input") }
 
@@ -62,7 +60,8 @@ test "the same decisions arrive marked again after going back, and after a reloa
 
 // Monday, with only the rent due, which turns her town answers in letters 2 to 5.
 fn retry_with_rent_lesson(tab: BrowserTab) {
-  play(tab, [go_back, "Rent due", css(".answers .order", text: "Favor Gilding")])
+  play(tab, [go_back, "Rent due"])
+  teach(tab, "Favor Gilding")
   expect drawn_tree(tab, :town).starts_with("(Is the rent due? ")
 }
 
@@ -128,11 +127,7 @@ test "an older save opens with its marks, which last until a new season" {
 
   check_that_marks_wait(tab)
   play(tab, ["Play another season", "Start a new season"])
-  for _ in 0..7 {
-    for _ in 0..3 { play(tab, [css(".choices .yes")]) }
-    go_on(tab)
-  }
-
+  say_yes_all_season(tab)
   expect take_vacation(tab) == ["", "", "", "", ""] and let_stand(tab) == "15"
 }
 

@@ -1,7 +1,10 @@
 // "Use these lessons" asks before it drops a lesson that no try has.
 import test_tabs { BrowserTab, css, in_row, open_tab, wait }
 import ./app
-import ./helpers { as_saved, come_home, go_back, open_game, play, teach, tell_her, tries, use_them }
+import ./helpers {
+  as_saved, come_home, fall_behind, go_back, lesson_titles, open_game, play, teach, tell_her, tries,
+  use_them,
+}
 import ./rules/game { Lesson }
 import ./rules/samples { back_with, home_with, lesson_in, retried }
 
@@ -12,8 +15,6 @@ const skimp = lesson_in(2, :violet, true)
 const sopping = lesson_in(4, :town, false)
 const both: List<Text> = ["Lesson 1: Skimp", "Lesson 2: Paint for Sopping"]
 const two_rows: List<Text> = ["Try 2, 8, Golden Brush", "Try 1, 4, Silver Brush"]
-
-fn list(tab: BrowserTab) -> List<Text> { tab.texts(css(".lesson b")) }
 
 fn question(tab: BrowserTab) -> List<Text> { tab.texts(css("dialog h2")) }
 
@@ -30,17 +31,17 @@ test "it asks before it drops two untried lessons, and no longer once they've be
   expect question(tab) == ["Lose 2 untried lessons?"]
   expect tab.texts(css("dialog button")).sorted() == ["Cancel", agree]
   play(tab, ["Cancel"])
-  expect list(tab) == both
+  expect lesson_titles(tab) == both
   tab.reload()
-  expect list(tab) == both
+  expect lesson_titles(tab) == both
 
   come_home(tab)
   expect tries(tab) == two_rows
   play(tab, [go_back])
   use_try(tab, 1)
-  expect question(tab) == [] and list(tab) == []
+  expect question(tab) == [] and lesson_titles(tab) == []
   use_try(tab, 2)
-  expect question(tab) == [] and list(tab) == both
+  expect question(tab) == [] and lesson_titles(tab) == both
 }
 
 test "telling her counts as an untried lesson, and a new order doesn't" {
@@ -50,17 +51,17 @@ test "telling her counts as an untried lesson, and a new order doesn't" {
   use_try(tab, 2)
   expect question(tab) == ["Lose 1 untried lesson?"]
   tab.press("escape")
-  expect question(tab) == [] and list(tab) == both + ["Lesson 3: Never mind the goose"]
+  expect question(tab) == [] and lesson_titles(tab) == both + ["Lesson 3: Never mind the goose"]
   expect tab.count(css(".told")) == 1
   use_try(tab, 2)
   play(tab, [agree])
-  expect list(tab) == both and tab.count(css(".told")) == 0 and tries(tab) == two_rows
+  expect lesson_titles(tab) == both and tab.count(css(".told")) == 0 and tries(tab) == two_rows
 
   play(tab, ["Take back lesson 1", "The Shed Splitter"])
   teach(tab, "Skimp")
-  expect list(tab) == ["Lesson 1: Paint for Sopping", "Lesson 2: Skimp"]
+  expect lesson_titles(tab) == ["Lesson 1: Paint for Sopping", "Lesson 2: Skimp"]
   use_try(tab, 1)
-  expect question(tab) == [] and list(tab) == []
+  expect question(tab) == [] and lesson_titles(tab) == []
 }
 
 test "a yes is ignored if another tab has played since it was asked" {
@@ -69,8 +70,8 @@ test "a yes is ignored if another tab has played since it was asked" {
   use_try(first, 1)
   play(second, [tell_her])
   play(first, [agree])
-  expect list(first) == ["Lesson 1: Skimp", "Lesson 2: Never mind the goose"]
-  expect list(second) == list(first) and question(first) == []
+  expect lesson_titles(first) == ["Lesson 1: Skimp", "Lesson 2: Never mind the goose"]
+  expect lesson_titles(second) == lesson_titles(first) and question(first) == []
 }
 
 test "it counts just the lessons that are in no try, whichever try is used" {
@@ -93,12 +94,13 @@ test "it counts just the lessons that are in no try, whichever try is used" {
 
 test "a tab that has missed another's lesson doesn't drop it, whether or not it asks" {
   lessons = each<List<Lesson>>([], [skimp])
-  ahead = as_saved(back_with(home_with([]), lessons + [sopping]))
+  ahead = back_with(home_with([]), lessons + [sopping])
   tab = open_game(back_with(home_with([]), lessons))
-  tab.store(:local, "foreman", ahead, is_heard: false)
+  fall_behind(tab, ahead)
   use_try(tab, 1)
   if not lessons.is_empty() { play(tab, [agree]) }
-  expect tab.stored(:local, "foreman") == ahead and list(tab).size == lessons.size + 1
+  expect tab.stored(:local, "foreman") == as_saved(ahead)
+    and lesson_titles(tab).size == lessons.size + 1
 }
 
 test "a press just after a yes makes no move" {
@@ -107,5 +109,5 @@ test "a press just after a yes makes no move" {
   wait(1s)
   tab.click(agree)
   tab.click("Take back lesson 1")
-  expect list(tab) == ["Lesson 1: Skimp"]
+  expect lesson_titles(tab) == ["Lesson 1: Skimp"]
 }

@@ -3,7 +3,7 @@
 import random { Rng }
 import test_tabs { BrowserTab, css }
 import ./app
-import ./helpers { open_game, painted, play }
+import ./helpers { go_on, open_game, painted, play }
 import ./rules/almanac { deal }
 import ./rules/game { Game }
 import ./rules/samples { after_handwritten_season, gone_on, new_game }
@@ -85,7 +85,7 @@ fn play_season(tab: BrowserTab, edit rng: Rng, edit diary: List<DiaryEntry>) {
       diary.push(DiaryEntry { name: "Storm {storm}", facts, dilemma, is_yes })
     }
 
-    play(tab, [css("main .primary")])
+    go_on(tab)
   }
 }
 
@@ -224,7 +224,7 @@ test "the drawn rules explain what was pressed, and every letter follows them" {
   check_trees(tab, diary)
   check_logbook(tab, diary)
   for _ in 0..5 {
-    play(tab, [css("main .primary")])
+    go_on(tab)
     check_letter(tab, diary)
   }
 }

@@ -1,5 +1,5 @@
 import test_tabs { css }
-import ../helpers { changes, influence, open_game, open_save, play }
+import ../helpers { changes, come_home, influence, open_game, open_save }
 import ../rules/samples { after_winning_season, gone_on, home_with, lesson_in, taught }
 
 with test_tabs
@@ -32,7 +32,7 @@ const repeated_lesson: [u8] = embed "../saves/repeated_lesson.json"
 
 test "a decision doesn't count as changed if only her reasons are" {
   tab = open_save(repeated_lesson.utf8_lossy())
-  for _ in 0..6 { play(tab, [css("main .primary")]) }
+  come_home(tab)
   expect changes(tab) == ["", "town", "town", "town", "town"]
   expect influence(tab) == "Your lessons changed 4 decisions. Your lead without them is −4."
 

@@ -1,5 +1,5 @@
 import test_tabs { BrowserTab, css }
-import ../helpers { drabbs, ledger, open_game, play }
+import ../helpers { drabbs, go_back, go_on, ledger, open_game, play }
 import ../rules/almanac { deal }
 import ../rules/samples { after_answers, after_winning_season, gone_on }
 
@@ -28,11 +28,11 @@ test "Drabb keeps pace with the newest letter, and goes back with the foreman" {
 
   play(tab, ["Go on vacation", "Open the next letter", "Letter 1"])
   expect drabbs(tab) == ["12", "11", "8"]
-  for _ in 0..4 { play(tab, [css("main .primary")]) }
+  for _ in 0..4 { go_on(tab) }
   expect ledger(tab) == ["13", "36", "15"] and drabbs(tab) == ["17", "12", "9"]
   expect scores(tab) == ["13", "9"]
 
-  play(tab, ["Go back and try other lessons"])
+  play(tab, [go_back])
   expect drabbs(tab) == ["14", "9", "9"]
 }
 

@@ -1,6 +1,7 @@
 import test_tabs { BrowserTab, css, in_row, open_tab, wait }
 import ../helpers {
-  as_saved, best_try, come_home, go_back, ledger, open_game, open_save, play, tries, use_them,
+  as_saved, best_try, come_home, fall_behind, go_back, ledger, lesson_titles, open_game, open_save,
+  play, say_yes_all_season, tries, use_them,
 }
 import ../rules/game { Game }
 import ../rules/samples { after_winning_season, gone_on, home_with, lesson_in, retried, staged }
@@ -41,7 +42,7 @@ test "tries are listed newest first, and one's lessons can be used again" {
   expect tab.texts(css(".taught li")) == [sopping, skimp, skimp, sopping]
 
   play(tab, [go_back, in_row("Try 2", use_them)])
-  expect tab.texts(css(".lesson b")) == ["Lesson 1: Skimp", "Lesson 2: Paint for Sopping"]
+  expect lesson_titles(tab) == ["Lesson 1: Skimp", "Lesson 2: Paint for Sopping"]
   expect tries(tab) == three_rows and best_try(tab) == ["Try 2"] and tab.count(css("dialog")) == 0
   tab.reload()
   come_home(tab)
@@ -57,11 +58,7 @@ test "the tries last until the foreman agrees to a new season, which has none" {
   play(tab, ["Play another season", "Cancel"])
   expect tries(tab) == three_rows
   play(tab, ["Play another season", "Start a new season"])
-  for _ in 0..7 {
-    for _ in 0..3 { play(tab, [css(".choices .yes")]) }
-    play(tab, [css("main .primary")])
-  }
-
+  say_yes_all_season(tab)
   expect tab.is_visible("Stage a lesson") and tab.count(css(".tries, .rehearsals")) == 0
 }
 
@@ -70,7 +67,7 @@ test "a tab that has fallen behind loses none of the tries that another has made
   behind.play(:rewind)
   ahead.play(:rewind)
   tab = open_game(behind)
-  tab.store(:local, "foreman", as_saved(ahead), is_heard: false)
+  fall_behind(tab, ahead)
   play(tab, [each(use_them, "Go on vacation")])
   expect tab.stored(:local, "foreman") == as_saved(ahead) and tries(tab) == three_rows
 }
@@ -127,7 +124,7 @@ const two_tries: [u8] = embed "../saves/two_tries.json"
 
 test "an older save keeps its lessons and its tries, and can be played on" {
   tab = open_save(two_tries.utf8_lossy())
-  expect tries(tab) == three_rows[1..] and tab.texts(css(".lesson b")) == ["Lesson 1: Skimp"]
+  expect tries(tab) == three_rows[1..] and lesson_titles(tab) == ["Lesson 1: Skimp"]
   play(tab, [in_row("Try 2", use_them)])
   tab.reload()
   come_home(tab)

@@ -1,5 +1,5 @@
 import test_tabs { css }
-import ../helpers { ledger, open_game, painted, play }
+import ../helpers { go_back, ledger, lesson_titles, open_game, painted, play }
 import ../rules/almanac { Almanac }
 import ../rules/game { Game }
 import ../rules/samples {
@@ -36,8 +36,8 @@ test "it says which coincidence a lesson cured, and the lessons can be tried aga
       + "To this day she asks, “Is it Tuesday?”",
   ]
 
-  play(tab, ["Go back and try other lessons"])
-  expect tab.texts(css(".lesson b")) == ["Lesson 1: Skimp"] and ledger(tab) == ["12", "12", "18"]
+  play(tab, [go_back])
+  expect lesson_titles(tab) == ["Lesson 1: Skimp"] and ledger(tab) == ["12", "12", "18"]
 }
 
 test "a foreman who never takes the money comes home to an empty purse" {

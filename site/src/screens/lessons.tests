@@ -1,5 +1,8 @@
 import test_tabs { BrowserTab, css }
-import ../helpers { drawn_tree, ledger, open_game, open_save, painted, play, remark, teach }
+import ../helpers {
+  come_home, drawn_tree, go_back, ledger, lesson_titles, lessons_in_full, open_game, open_save,
+  painted, play, remark, teach,
+}
 import ../rules/dilemma { Dilemma }
 import ../rules/samples {
   after_handwritten_season, after_losing_season, after_winning_season, home_with,
@@ -24,7 +27,7 @@ test "props show what she would do, and a lesson cures her of the goose" {
   expect drawn_tree(tab, :violet)
     == "(Is the inspector here? Lay it on thick:2,3,6 Skimp:1,4,5,7,L1)"
   expect remark(tab).ends_with("It must be because there was no inspector.")
-  expect tab.texts(css(".lesson b, .lesson li")) == ["Lesson 1: Skimp", "Tuesday", "Goose"]
+  expect lessons_in_full(tab) == ["Lesson 1: Skimp", "Tuesday", "Goose"]
   expect tab.is_visible("2 lessons left before your train") and ledger(tab) == ["12", "12", "18"]
 
   tab.click(css(".case", text: "L1"))
@@ -50,7 +53,7 @@ test "there are three lessons, and one that's taken back is forgotten" {
   expect tab.count(css(".answers button:disabled")) == 6 and drawn_tree(tab, :town) != before
   expect tab.is_visible("You’re out of lessons, unless you take one back.")
   tab.double_click("Take back lesson 1")
-  expect tab.texts(css(".lesson b")) == ["Lesson 1: Skimp", "Lesson 2: Keep working"]
+  expect lesson_titles(tab) == ["Lesson 1: Skimp", "Lesson 2: Keep working"]
   expect drawn_tree(tab, :town) == before and tab.is_visible("1 lesson left before your train")
 }
 
@@ -62,7 +65,7 @@ test "the lesson that's taken back is the one whose button was pressed" {
   tab = open_game(after_handwritten_season())
   for order in ["Paint for Sopping", "Skimp", "Keep working"] { teach(tab, order) }
   play(tab, [button])
-  expect tab.texts(css(".lesson b")).join(", ") == left
+  expect lesson_titles(tab).join(", ") == left
 }
 
 test "taking back a lesson restores the one that it overruled" {
@@ -90,7 +93,7 @@ test "a lesson on the list can't be pressed again, even if it's overruled, until
   play(tab, ["Take back lesson 1"])
   expect disabled_orders(tab) == ["Paint for Sopping"]
   teach(tab, "Favor Gilding")
-  expect tab.texts(css(".lesson b")) == ["Lesson 1: Paint for Sopping", "Lesson 2: Favor Gilding"]
+  expect lesson_titles(tab) == ["Lesson 1: Paint for Sopping", "Lesson 2: Favor Gilding"]
 }
 
 // The page wrote this when a lesson could still be given twice.
@@ -99,7 +102,7 @@ const older_save: [u8] = embed "../saves/repeated_lesson.json"
 test "an older save that has a lesson twice keeps both, and can be played on" {
   tab = open_save(older_save.utf8_lossy())
   tree = "(Is the rent due? Favor Gilding:2,4,5,7,L1,L2 Paint for Sopping:1,3,6)"
-  expect tab.texts(css(".lesson b")) == ["Lesson 1: Favor Gilding", "Lesson 2: Favor Gilding"]
+  expect lesson_titles(tab) == ["Lesson 1: Favor Gilding", "Lesson 2: Favor Gilding"]
   expect drawn_tree(tab, :town) == tree
   play(tab, ["Go on vacation"])
   tab.reload()
@@ -149,7 +152,7 @@ fn stage(tab: BrowserTab) -> List<Text> {
 
 test "rehearsing a letter only sets the stage, and lessons given there win the Golden Brush" {
   tab = open_game(home_with([]))
-  play(tab, ["Go back and try other lessons", "Goose"])
+  play(tab, [go_back, "Goose"])
   trees = Dilemma.all.map(it => drawn_tree(tab, it))
   saved = tab.stored(:local, "foreman")
   tab.click("The Shed Splitter")
@@ -164,7 +167,7 @@ test "rehearsing a letter only sets the stage, and lessons given there win the G
   tab.click("The Ladder Lifter")
   teach(tab, "Paint for Sopping")
   expect ledger(tab) == ["12", "21", "15"]
-  for _ in 0..6 { play(tab, [css("main .primary")]) }
+  come_home(tab)
   expect ledger(tab) == ["17", "20", "17"] and tab.is_visible("You’ve won the Golden Brush!")
   expect tab.is_visible("This is Try 2") and tab.is_visible("The best is Try 2, with a lead of 8.")
 }
@@ -177,7 +180,7 @@ test "each letter's button stages the storm that the letter told of" {
     letters.push((tab.texts(css(".letter h2"))[0], tab.texts(css(".letter .facts li"))))
   }
 
-  play(tab, ["Go back and try other lessons"])
+  play(tab, [go_back])
   for (title, facts) in letters {
     tab.click(title)
     expect stage(tab) == facts and tab.texts(css(".rehearsals [aria-pressed=true]")) == [title]
@@ -186,6 +189,6 @@ test "each letter's button stages the storm that the letter told of" {
 
 test "her notebook comes straight after the lessons, and the tries after that" {
   tab = open_game(home_with([]))
-  play(tab, ["Go back and try other lessons"])
+  play(tab, [go_back])
   expect tab.count(css(".syllabus + .notebook + .tries")) == 1
 }

@@ -1,11 +1,9 @@
 import test_tabs { css, open_tab }
-import ../helpers { as_saved, open_game, open_save, play }
+import ../helpers { apology, as_saved, open_game, open_save, play }
 import ../rules/prize { Prize }
 import ../rules/samples { after_handwritten_season, new_game }
 
 with test_tabs
-
-const apology = "Your saved game couldn’t be read, so you’ll have to start a new season."
 
 test "the title page says when a save can't be read, and a new season sets that text aside" {
   skipped_season = as_saved(new_game()).replace(`{"season":0}`, `"home"`)
