@@ -3,7 +3,7 @@ import test_tabs { BrowserTab, css, in_row }
 import ./app
 import ./helpers {
   as_saved, best_try, changes, come_home, drawn_tree, fall_behind, go_back, go_on, influence,
-  ledger, lessons_in_full, open_game, open_save, play, remark, teach, tell_her, tries,
+  ledger, lessons_in_full, open_game, play, remark, teach, tell_her, tries,
 }
 import ./rules/almanac { deal }
 import ./rules/dilemma { Dilemma }
@@ -184,18 +184,6 @@ test "it wins nothing for a foreman who copies Drabb, and a new season starts wi
   expect tries(tab) == ["Try 1, 0, No prize"] and tab.texts(css(".told")) == [told]
   play(tab, ["Play another season", "Start a new season"])
   expect tab.is_visible("Storm 1 of 7") and tab.count(css(".told")) == 0
-}
-
-const repeated_lesson: [u8] = embed "saves/repeated_lesson.json"
-
-test "an older save that has a lesson twice can have it as the third" {
-  tab = open_save(repeated_lesson.utf8_lossy())
-  play(tab, [tell_her])
-  expect lessons_in_full(tab).last() == "Lesson 3: Never mind the goose"
-  expect tab.texts(css(".rule-supper .question")) == ["Is there a wedding?"]
-  come_home(tab)
-  expect ledger(tab) == ["29", "14", "5"] and tab.texts(css(".findings dd"))[1] == "0"
-  expect influence(tab).starts_with("Your lessons changed 8 decisions.")
 }
 
 test "a tab that has missed another's telling her doesn't spend a second lesson on it" {

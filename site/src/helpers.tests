@@ -93,6 +93,8 @@ pub fn tries(tab: BrowserTab) -> List<Text> {
   tab.texts(css(".tries .try, .tries .lead, .tries .prize")).chunks(3).map(row => row.join(", "))
 }
 
+pub fn this_try(tab: BrowserTab) -> List<Text> { tab.texts(css(".award .eyebrow")) }
+
 pub fn best_try(tab: BrowserTab) -> List<Text> { tab.texts(css(".tries tr:has(.best) .try")) }
 
 // For each letter, the dilemmas that it says a lesson changed, as in "town violet".

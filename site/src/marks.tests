@@ -5,6 +5,7 @@ import ./app
 import ./helpers {
   drawn_tree, go_back, go_on, open_game, open_save, play, say_yes_all_season, teach,
 }
+import ./older_saves { eight_marks }
 import ./rules/dilemma { Dilemma }
 import ./rules/samples { after_losing_season }
 
@@ -113,12 +114,9 @@ test "unticking a mark removes it for good, and marking her other answer replace
   expect let_stand(tab) == "9"
 }
 
-// The page wrote this after the first try, before a mark had an answer.
-const older_save: [u8] = embed "saves/eight_marks.json"
-
 test "an older save opens with its marks, which last until a new season" {
   set_time_limit(2m)
-  tab = open_save(older_save.utf8_lossy())
+  tab = open_save(eight_marks)
   expect let_stand(tab) == "7"
   for letter, expected in first_marks {
     tab.click("Letter {letter + 1}")

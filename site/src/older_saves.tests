@@ -1,10 +1,26 @@
-// Games that were saved before a mark had an answer.
+// Games that earlier versions of the page saved, in both of the older formats.
 import json
+import test_tabs { css, in_row }
+import ./app
+import ./helpers {
+  come_home, drawn_tree, go_back, influence, ledger, lesson_titles, lessons_in_full, open_save,
+  play, tell_her, this_try, tries, use_them,
+}
 import ./rules/dilemma { Dilemma }
 import ./rules/game { Game, Lesson, LetterNumber, Staged }
 import ./rules/record { is_shown }
 import ./rules/samples { after_handwritten_season, gone_on, new_game, taught }
 import ./state { Saved }
+
+// The page wrote these in version 1, before a mark had an answer. The first is at home after the
+// losing season, and the second is from when a lesson could still be given twice.
+pub const eight_marks: Str = embed "saves/eight_marks.json"
+pub const repeated_lesson: Str = embed "saves/repeated_lesson.json"
+
+// It wrote these in version 2, before she could be told to never mind the goose. The first is the
+// game of `eight_marks`, from before there were tries.
+const home_before_tries: Str = embed "saves/home_before_tries.json"
+const two_tries: Str = embed "saves/two_tries.json"
 
 // Every lesson was a staged one then, and didn't say so.
 fn untagged(game: Game) -> Text {
@@ -14,14 +30,14 @@ fn untagged(game: Game) -> Text {
     .replace(`"answer":false}}`, `"answer":false}`)
 }
 
-// Reads this game as it would have been saved then, with these marks written into it.
-fn read_older_save(game: Game, marks: [(LetterNumber, Dilemma)]) -> Game? {
+// Reads this game as it would have been saved in version 1, with these marks written into it.
+fn read_version_1(game: Game, marks: [(LetterNumber, Dilemma)]) -> Game? {
   written = marks.map(it => "\{\"letter\":{it.0},\"dilemma\":\"{it.1.name}\"}").join(",")
   older = untagged(game).replace(`"objections":[]`, "\"objections\":[{written}]")
   (try json.try_decode<Saved>("\{\"game\":{older}}")).game
 }
 
-test "an older save opens as the game that it was, with each of its marks on show" (
+test "a save of version 1 opens as the game that it was, with each of its marks on show" (
   lessons: List<Staged>,
   places: Set<(LetterNumber, Dilemma)>,
 ) {
@@ -32,19 +48,69 @@ test "an older save opens as the game that it was, with each of its marks on sho
     if place.0 < game.stage.letter_count() { marks.push(place) }
   }
 
-  opened = read_older_save(game, marks) else panic("it wasn't read")
+  opened = read_version_1(game, marks) else panic("it wasn't read")
   expect opened.objections.filter(it => is_shown(opened, it)).map(it => (it.letter, it.dilemma))
     == marks
   for mark in opened.objections { game.play(:object(mark, true)) }
   expect opened == game and json.try_decode<Saved>(json.encode(Saved { game }))?.game == game
 }
 
-expect read_older_save(new_game(), []) == new_game()
+expect read_version_1(new_game(), []) == new_game()
 
-test "an older save can't repeat a mark, or have one on a letter that hasn't come" {
+test "a save of version 1 can't repeat a mark, or have one on a letter that hasn't come" {
   two_letters = gone_on(after_handwritten_season(), 2)
-  expect read_older_save(two_letters, [(1, :town), (0, :town)]) is not none
-  expect read_older_save(two_letters, [(1, :town), (0, :town), (1, :town)]) is none
-  expect read_older_save(two_letters, [(2, :town)]) is none
-  expect read_older_save(after_handwritten_season(), [(0, :town)]) is none
+  expect read_version_1(two_letters, [(1, :town), (0, :town)]) is not none
+  expect read_version_1(two_letters, [(1, :town), (0, :town), (1, :town)]) is none
+  expect read_version_1(two_letters, [(2, :town)]) is none
+  expect read_version_1(after_handwritten_season(), [(0, :town)]) is none
+}
+
+test "an older save that has a lesson twice keeps both, and can be played on" with test_tabs {
+  tab = open_save(repeated_lesson)
+  tree = "(Is the rent due? Favor Gilding:2,4,5,7,L1,L2 Paint for Sopping:1,3,6)"
+  expect lesson_titles(tab) == ["Lesson 1: Favor Gilding", "Lesson 2: Favor Gilding"]
+  expect drawn_tree(tab, :town) == tree
+  play(tab, ["Go on vacation"])
+  tab.reload()
+  expect tab.is_visible("Letter 1") and drawn_tree(tab, :town) == tree
+}
+
+test "an older save that has a lesson twice can have it as the third" with test_tabs {
+  tab = open_save(repeated_lesson)
+  play(tab, [tell_her])
+  expect lessons_in_full(tab).last() == "Lesson 3: Never mind the goose"
+  expect tab.texts(css(".rule-supper .question")) == ["Is there a wedding?"]
+  come_home(tab)
+  expect ledger(tab) == ["29", "14", "5"] and tab.texts(css(".findings dd"))[1] == "0"
+  expect influence(tab).starts_with("Your lessons changed 8 decisions.")
+}
+
+test "an older save that's at home opens as Try 1, which outlasts going back" with test_tabs {
+  tab = open_save(each(eight_marks, home_before_tries))
+  expect ledger(tab) == ["21", "10", "5"] and tab.texts(css(".findings dd"))[0] == "7"
+  expect this_try(tab) == ["This is Try 1"]
+    and tab.is_visible("You’re 5 short of the Bronze Brush.")
+  play(tab, [go_back])
+  tab.reload()
+  expect tries(tab) == ["Try 1, −4, No prize"] and tab.count(use_them) == 1
+}
+
+test "an older save's try that repeats a lesson is listed, and can't be used again" with test_tabs {
+  tab = open_save(repeated_lesson)
+  expect tab.count(css(".tries")) == 0
+  come_home(tab)
+  expect ledger(tab) == ["29", "10", "5"]
+  play(tab, [go_back])
+  expect tries(tab) == ["Try 1, −4, No prize"] and tab.count(use_them) == 0
+  expect tab.texts(css(".taught li")) == List.filled(2, "Favor Gilding: Monday, Rent due")
+}
+
+test "an older save keeps its lessons and its tries, and can be played on" with test_tabs {
+  rows: List<Text> = ["Try 2, 8, Golden Brush", "Try 1, 4, Silver Brush"]
+  tab = open_save(two_tries)
+  expect tries(tab) == rows and lesson_titles(tab) == ["Lesson 1: Skimp"]
+  play(tab, [in_row("Try 2", use_them)])
+  tab.reload()
+  come_home(tab)
+  expect this_try(tab) == ["This is Try 2"] and tries(tab) == rows
 }

@@ -1,5 +1,6 @@
 import test_tabs { css }
 import ../helpers { changes, come_home, influence, open_game, open_save }
+import ../older_saves { repeated_lesson }
 import ../rules/samples { after_winning_season, gone_on, home_with, lesson_in, taught }
 
 with test_tabs
@@ -28,10 +29,8 @@ test "a letter names the other answer as soon as it comes" {
   expect tab.texts(css(".second-thought")) == ["Without your lessons, I’d have laid it on thick."]
 }
 
-const repeated_lesson: [u8] = embed "../saves/repeated_lesson.json"
-
 test "a decision doesn't count as changed if only her reasons are" {
-  tab = open_save(repeated_lesson.utf8_lossy())
+  tab = open_save(repeated_lesson)
   come_home(tab)
   expect changes(tab) == ["", "town", "town", "town", "town"]
   expect influence(tab) == "Your lessons changed 4 decisions. Your lead without them is −4."

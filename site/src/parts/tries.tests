@@ -1,15 +1,13 @@
-import test_tabs { BrowserTab, css, in_row, open_tab, wait }
+import test_tabs { css, in_row, open_tab, wait }
 import ../helpers {
-  as_saved, best_try, come_home, fall_behind, go_back, ledger, lesson_titles, open_game, open_save,
-  play, say_yes_all_season, tries, use_them,
+  as_saved, best_try, come_home, fall_behind, go_back, lesson_titles, open_game, play,
+  say_yes_all_season, this_try, tries, use_them,
 }
 import ../rules/game { Game }
 import ../rules/samples { after_winning_season, gone_on, home_with, lesson_in, retried, staged }
 import ../rules/storm { Storm, Weekday }
 
 with test_tabs
-
-fn this_try(tab: BrowserTab) -> List<Text> { tab.texts(css(".award .eyebrow")) }
 
 fn three_tries() -> Game {
   lessons = [lesson_in(2, :violet, true), lesson_in(4, :town, false)]
@@ -92,43 +90,6 @@ test "every try is listed, however many there are" {
   }
 
   expect open_game(game).texts(css(".tries .try")) == List.filled_by(36, at => "Try {36 - at}")
-}
-
-// The page wrote the first two before a mark had an answer, and the third before there were tries.
-const repeated_lesson: [u8] = embed "../saves/repeated_lesson.json"
-const eight_marks: [u8] = embed "../saves/eight_marks.json"
-const home_before_tries: [u8] = embed "../saves/home_before_tries.json"
-
-test "an older save that's at home opens as Try 1, which outlasts going back" {
-  tab = open_save(each(eight_marks.utf8_lossy(), home_before_tries.utf8_lossy()))
-  expect ledger(tab) == ["21", "10", "5"] and tab.texts(css(".findings dd"))[0] == "7"
-  expect this_try(tab) == ["This is Try 1"]
-    and tab.is_visible("You’re 5 short of the Bronze Brush.")
-  play(tab, [go_back])
-  tab.reload()
-  expect tries(tab) == ["Try 1, −4, No prize"] and tab.count(use_them) == 1
-}
-
-test "an older save's try that repeats a lesson is listed, and can't be used again" {
-  tab = open_save(repeated_lesson.utf8_lossy())
-  expect tab.count(css(".tries")) == 0
-  come_home(tab)
-  expect ledger(tab) == ["29", "10", "5"]
-  play(tab, [go_back])
-  expect tries(tab) == ["Try 1, −4, No prize"] and tab.count(use_them) == 0
-  expect tab.texts(css(".taught li")) == List.filled(2, "Favor Gilding: Monday, Rent due")
-}
-
-// The page wrote this before she could be told to never mind the goose.
-const two_tries: [u8] = embed "../saves/two_tries.json"
-
-test "an older save keeps its lessons and its tries, and can be played on" {
-  tab = open_save(two_tries.utf8_lossy())
-  expect tries(tab) == three_rows[1..] and lesson_titles(tab) == ["Lesson 1: Skimp"]
-  play(tab, [in_row("Try 2", use_them)])
-  tab.reload()
-  come_home(tab)
-  expect this_try(tab) == ["This is Try 2"] and tries(tab) == three_rows[1..]
 }
 
 test "the tries, the rehearsals and the scores fit a phone" {

@@ -1,7 +1,7 @@
 import test_tabs { BrowserTab, css }
 import ../helpers {
-  come_home, drawn_tree, go_back, ledger, lesson_titles, lessons_in_full, open_game, open_save,
-  painted, play, remark, teach,
+  come_home, drawn_tree, go_back, ledger, lesson_titles, lessons_in_full, open_game, painted, play,
+  remark, teach,
 }
 import ../rules/dilemma { Dilemma }
 import ../rules/samples {
@@ -94,19 +94,6 @@ test "a lesson on the list can't be pressed again, even if it's overruled, until
   expect disabled_orders(tab) == ["Paint for Sopping"]
   teach(tab, "Favor Gilding")
   expect lesson_titles(tab) == ["Lesson 1: Paint for Sopping", "Lesson 2: Favor Gilding"]
-}
-
-// The page wrote this when a lesson could still be given twice.
-const older_save: [u8] = embed "../saves/repeated_lesson.json"
-
-test "an older save that has a lesson twice keeps both, and can be played on" {
-  tab = open_save(older_save.utf8_lossy())
-  tree = "(Is the rent due? Favor Gilding:2,4,5,7,L1,L2 Paint for Sopping:1,3,6)"
-  expect lesson_titles(tab) == ["Lesson 1: Favor Gilding", "Lesson 2: Favor Gilding"]
-  expect drawn_tree(tab, :town) == tree
-  play(tab, ["Go on vacation"])
-  tab.reload()
-  expect tab.is_visible("Letter 1") and drawn_tree(tab, :town) == tree
 }
 
 test "what she saw has each lesson, until it's taken back" {
