@@ -2,9 +2,12 @@ import test_tabs { BrowserTab, css, open_tab, wait }
 import ./helpers {
   as_saved, drawn_tree, fall_behind, go_on, ledger, open_game, painted, play, remark,
 }
-import ./rules/almanac { Almanac }
+import ./rules/almanac { Almanac, deal }
+import ./rules/dilemma { Dilemma }
 import ./rules/game { Move, Objection }
-import ./rules/samples { after_handwritten_season, gone_on, new_game, staged, taught }
+import ./rules/samples {
+  after_handwritten_season, after_winning_season, gone_on, new_game, staged, taught,
+}
 import ./rules/storm { Fact, Storm }
 
 with test_tabs
@@ -32,6 +35,31 @@ test "play goes on while the browser's storage is full, and is saved once there'
   play(tab, ["Keep working"])
   tab.reload()
   expect painted(tab, ".spread") == [true, true, true]
+}
+
+fn progress(tab: BrowserTab) -> List<Text> {
+  tab.texts(css("[aria-label=Progress] [aria-current=step]"))
+}
+
+test "Iris introduces herself, the dilemmas are counted, and the progress bar follows the game" {
+  tab = open_game(Game(deal(6)))
+  expect remark(tab)
+    == "Don’t mind me. I’ll just watch, and work out your reasons in my notebook below."
+  for at, answer in after_winning_season().answers {
+    expect tab.texts(css(".dilemma .eyebrow")) == ["{at % 3 + 1} of 3"]
+    expect progress(tab) == ["Season"]
+    play(tab, [Dilemma.all[at % 3].order(answer)])
+    if at % 3 == 2 { go_on(tab) }
+  }
+
+  expect progress(tab) == ["Lessons"]
+  for _ in 1..=5 {
+    go_on(tab)
+    expect progress(tab) == ["Letters"]
+  }
+
+  go_on(tab)
+  expect progress(tab) == ["Home"]
 }
 
 test "each answer shows in the picture, the story and the ledger" {

@@ -1,7 +1,9 @@
 // What a press did is in sight, in any window from 320 by 568 up.
 import test_tabs { BoundingBox, BrowserTab, css, in_row, open_blank_tab, wait }
 import ./app
-import ./helpers { as_saved, lesson_titles, play, remark, tell_her, tries, use_them }
+import ./helpers {
+  as_saved, come_home, go_back, lesson_titles, play, remark, tell_her, tries, use_them,
+}
 import ./rules/almanac { Almanac, deal }
 import ./rules/dilemma { Dilemma }
 import ./rules/game { Game }
@@ -75,6 +77,29 @@ fn expect_answered(tab: BrowserTab, device: Device, button: Str) {
   expect tab.screen().split_text(remark(tab)).list().size == 2
   hers = tab.bounding_box(css(".remark"))
   expect not tab.bounding_boxes(css("button, select")).any(it => it.overlaps(hers))
+}
+
+fn expect_remark_under_picture(tab: BrowserTab) {
+  picture = tab.bounding_box(css(".spread > figure"))
+  expect 0.0 <= tab.bounding_box(css(".iris")).y - picture.y - picture.height <= 16.0
+}
+
+test "going back from home shows the lessons from the top of the page" {
+  set_time_limit(2m)
+  phone = phones[1]
+  tab = open_on(phone, after_winning_season())
+  come_home(tab)
+  expect tab.texts(css(".tries h3")) == ["Your 1 try so far"]
+  scroll_to_edge(tab, phone, :bottom, go_back)
+  expect not phone.holds(tab.bounding_box(css("h1")))
+  play(tab, [go_back])
+  expect tab.bounding_box(css("html")).y == 0.0
+  expect_in_sight(tab, phone, css("h1"))
+  expect_remark_under_picture(tab)
+
+  play(tab, ["The Shed Splitter", answer("Skimp")])
+  come_home(tab)
+  expect tab.texts(css(".tries h3")) == ["Your 2 tries so far"]
 }
 
 test "on a phone, her answer to a staged lesson is in sight, and so is its button" {
@@ -214,8 +239,7 @@ test "the seven buttons stay in sight when the only lesson is taken back, to be 
   expect tab.count(css(".lesson")) == 0
   expect remark(tab)
     == "Go and pack! I know just when to favor Gilding. The trick is to ask, “Is a kite flying?”"
-  picture = tab.bounding_box(css(".spread > figure"))
-  expect 0.0 <= tab.bounding_box(css(".iris")).y - picture.y - picture.height <= 16.0
+  expect_remark_under_picture(tab)
 
   play(tab, [answer("Keep working")])
   expect remark(tab) == "I knew you’d work through supper. You’re very logical."

@@ -1,15 +1,15 @@
 // Games that earlier versions of the page saved, in both of the older formats.
 import json
 import test_tabs { css, in_row }
-import ./app
 import ./helpers {
-  come_home, drawn_tree, go_back, influence, ledger, lesson_titles, lessons_in_full, open_save,
-  play, tell_her, this_try, tries, use_them,
+  apology, come_home, drawn_tree, go_back, influence, ledger, lesson_titles, lessons_in_full,
+  open_save, play, tell_her, this_try, tries, use_them,
 }
 import ./rules/dilemma { Dilemma }
 import ./rules/game { Game, Lesson, LetterNumber, Staged }
 import ./rules/record { is_shown }
 import ./rules/samples { after_handwritten_season, gone_on, new_game, taught }
+import ./rules/storm { Storm, Weekday }
 import ./state { Saved }
 
 // The page wrote these in version 1, before a mark had an answer. The first is at home after the
@@ -113,4 +113,38 @@ test "an older save keeps its lessons and its tries, and can be played on" with 
   tab.reload()
   come_home(tab)
   expect this_try(tab) == ["This is Try 2"] and tries(tab) == rows
+}
+
+// Different lessons, written as version 2 wrote them.
+fn staged_lessons(count: Size) -> Text {
+  Weekday.all[..count]
+    .map(day => "\{\"storm\":{json.encode(Storm { day })},\"dilemma\":\"town\",\"answer\":true}")
+    .join(",")
+}
+
+// Replaces the items of the first list of lessons that follows `marker` in a save.
+fn with_lessons(save: Str, marker: Str, items: Str) -> Text {
+  (head, some(tail)) = save.cut_text(marker + `"lessons":[`) else panic("it has no such list")
+  (_, some(rest)) = tail.cut(']') else panic("the list has no end")
+  "{head}{marker}\"lessons\":[{items}]{rest}"
+}
+
+test "a save of version 2 opens with three lessons on its list, and not with four" with test_tabs {
+  count = each(3, 4)
+  tab = open_save(with_lessons(two_tries, "],", staged_lessons(count)))
+  expect tab.is_visible(apology) == (count == 4)
+  if count == 3 {
+    expect lesson_titles(tab) == List.filled_by(3, at => "Lesson {at + 1}: Favor Gilding")
+  }
+}
+
+test "it opens with three lessons in its second try, and not with four" with test_tabs {
+  count = each(3, 4)
+  tab = open_save(with_lessons(two_tries, `},{`, staged_lessons(count)))
+  expect tab.is_visible(apology) == (count == 4)
+  if count == 3 {
+    expect tab.texts(css(".tries tbody tr:first-child li"))
+      == ["Monday", "Tuesday", "Wednesday"].map(day => "Favor Gilding: {day}")
+    expect tries(tab).size == 2 and lesson_titles(tab) == ["Lesson 1: Skimp"]
+  }
 }

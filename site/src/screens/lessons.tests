@@ -3,9 +3,10 @@ import ../helpers {
   come_home, drawn_tree, go_back, ledger, lesson_titles, lessons_in_full, open_game, painted, play,
   remark, teach,
 }
+import ../rules/almanac { deal }
 import ../rules/dilemma { Dilemma }
 import ../rules/samples {
-  after_handwritten_season, after_losing_season, after_winning_season, home_with,
+  after_answers, after_handwritten_season, after_losing_season, after_winning_season, home_with,
 }
 
 with test_tabs
@@ -178,4 +179,49 @@ test "her notebook comes straight after the lessons, and the tries after that" {
   tab = open_game(home_with([]))
   play(tab, [go_back])
   expect tab.count(css(".syllabus + .notebook + .tries")) == 1
+}
+
+test "with no trivia in her rules she's almost sure, and her notebook says how to read it" {
+  tab = open_game(after_answers(deal(6), [true, false, false]))
+  expect remark(tab) == "Go and pack! I’m almost sure that I understand everything."
+  heading = css(".notebook > header > p")
+  expect tab.texts(heading)
+    == ["Gold marks this storm’s way through her rules. Press a number to see that case."]
+  tab.click("What she saw")
+  expect tab.texts(heading) == ["She learns from these cases, and from nothing else."]
+}
+
+// The open case's name and heading, and then its picture in words.
+fn open_case(tab: BrowserTab) -> List<Text> {
+  tab.texts(css("dialog .eyebrow, dialog h2")) + [tab.name_of(css("dialog .scene"))]
+}
+
+test "a lesson's case opens behind curtains, and a storm's with its rainbow" {
+  curtains = css("dialog .scene > g[fill='#a8262f']")
+  tab = open_game(after_winning_season())
+  tab.click("Kite")
+  teach(tab, "Skimp")
+  tab.click(css(".rule-violet .case", text: "L1"))
+  expect open_case(tab)
+    == ["Lesson 1", "A storm that you staged", "The valley, with no rainbow yet"]
+  expect tab.count(curtains) == 1
+
+  play(tab, ["Close", css(".rule-violet .case", text: "3")])
+  expect open_case(tab) == [
+    "Storm 3",
+    "The Long Grumble",
+    "A whole rainbow over Upper Gilding, with a thread of violet",
+  ]
+  expect tab.count(curtains) == 0
+}
+
+test "a rehearsal shows as pressed just while its storm is on the stage" {
+  pressed = css(".rehearsals [aria-pressed=true]")
+  tab = open_game(home_with([]))
+  play(tab, [go_back, "The Shed Splitter"])
+  expect tab.texts(pressed) == ["The Shed Splitter"]
+  tab.click("Kite")
+  expect tab.texts(pressed) == []
+  tab.click("Kite")
+  expect tab.texts(pressed) == ["The Shed Splitter"]
 }

@@ -1,8 +1,10 @@
-import test_tabs { BrowserTab, css }
+import test_tabs { BrowserTab, css, wait }
 import ../helpers { ledger, open_game, painted, play }
 import ../rules/dilemma { Dilemma }
 import ../rules/game { StormNumber }
-import ../rules/samples { after_handwritten_season, after_season_of, gone_on, new_game, staged }
+import ../rules/samples {
+  after_handwritten_season, after_season_of, after_winning_season, gone_on, new_game, staged,
+}
 
 with test_tabs
 
@@ -61,6 +63,40 @@ test "an earlier letter can be read again, and keeps its marks" {
   tab.click("Letter 2")
   expect tab.is_checked(css(".report-violet input"))
     and not tab.is_checked(css(".report-town input"))
+}
+
+test "a letter has the crew's complaints and a postscript, and the line about its coming stays" {
+  waiter = "A waiter brings this one down to the beach. It smells of smoke."
+  tab = open_game(after_winning_season())
+  play(tab, ["Go on vacation", "Open the next letter"])
+  expect tab.is_visible(waiter)
+  for words in [
+    "Big Nell said that this time there was a flood, but I didn’t see the connection.",
+    "Old Tam grumbled that this time there was a wedding, but a rule is a rule.",
+    "P.S. Your chair is now mostly orange.",
+  ] {
+    expect tab.has_text(css(".letter"), words)
+  }
+
+  tab.click("Letter 1")
+  expect tab.texts(css(".letter h2")) == ["The Turnip Hail"] and tab.is_visible(waiter)
+}
+
+test "a mark counts during the pause after a move, and another move doesn't" {
+  letters = css("[aria-label=Letters] [role=tab]")
+  tab = open_game(after_winning_season())
+  tab.click("Go on vacation")
+  tab.click(css(".report-town input"))
+  tab.click("Open the next letter")
+  expect tab.is_checked(css(".report-town input")) and tab.texts(letters) == ["Letter 1"]
+
+  wait(1s)
+  expect tab.texts(letters) == ["Letter 1"]
+  tab.click("Open the next letter")
+  expect tab.texts(letters) == ["Letter 1", "Letter 2"]
+  tab.reload()
+  tab.click("Letter 1")
+  expect tab.is_checked(css(".report-town input"))
 }
 
 test "she doesn't write that you always do what you once didn't" {
