@@ -1,6 +1,5 @@
 // What a press did is in sight, in any window from 320 by 568 up.
 import test_tabs { BoundingBox, BrowserTab, css, in_row, open_blank_tab, wait }
-import ./app
 import ./helpers {
   as_saved, come_home, go_back, lesson_titles, play, remark, tell_her, tries, use_them,
 }

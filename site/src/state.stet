@@ -1,8 +1,10 @@
-// The game in progress, which the browser keeps between visits.
+// The game in progress, which the browser keeps between visits, and every way to change it. This is
+// where moves are paced, and where the foreman is asked before anything is lost. What's in sight
+// afterward is left to in_sight.stet.
 import json { Json }
 import storage
 import widgets/dialog
-import ./place
+import ./in_sight { show_top, sight_after }
 import ./rules/almanac { deal }
 import ./rules/game { Game, Move }
 
@@ -22,7 +24,7 @@ pub action start(shown: Game?) {
   skip if running
 
   replace_shown(shown, Game(deal(Random.below(1 << 40))))
-  Window.scroll_to("top")
+  show_top()
   await sleep(pause_between_moves)
 }
 
@@ -39,42 +41,28 @@ pub fn start_over() {
   }
 }
 
+// Makes a move, unless it comes during the pause after the last one.
 pub action play(move: Move) {
   skip if running
 
   if start.running { return }
   shown = @game else return
-  if move is :use_lessons(_) and not await may_replace_lessons(shown) { return }
-  held = if move is :cancel_lesson(_) { place.to_hold(shown.lessons.size == 1) } else { none }
+  if not await is_agreed(shown, move) { return }
+  sight = sight_after(shown, move)
   play_in(shown, move)
-  show_outcome(move)
-  if held is some(spot) { await spot.restore() }
+  await sight.show()
   await sleep(pause_between_moves)
 }
 
-// Scrolls to what the move did, which may be far from its button.
-fn show_outcome(move: Move) {
-  match move {
-    :go_on | :rewind => Window.scroll_to("top")
-    :teach(lesson) => {
-      pressed = if lesson is :staged(staged) { "answers-{staged.dilemma.name}" } else { "telling" }
-
-      // The button goes last, so that it can take back the room that's left under her answer.
-      Window.scroll_into_view("iris")
-      Window.scroll_into_view(pressed)
-    }
-    :use_lessons(_) => {
-      // The focus comes too, or the next key would go to a button that's out of sight.
-      Window.focus("syllabus")
-      Window.scroll_into_view("syllabus")
-    }
-    else => {}
-  }
+// This is for marks, which neither wait out the pause nor start one. A mark puts no new button
+// under the pointer, and someone may well tick several in quick succession.
+pub fn play_at_once(move: Move) {
+  if @game is some(game) { play_in(game, move) }
 }
 
-// Asks first, unless nothing would be lost.
-fn may_replace_lessons(game: Game) -> Bool {
-  untried = game.untried_count()
+// Asks first if the move would drop lessons that no try has, without their being taken back.
+fn is_agreed(game: Game, move: Move) -> Bool {
+  untried = if move is :use_lessons(_) { game.untried_count() } else { 0 }
   if untried == 0 { return true }
   await dialog.confirm(
     "Lose {untried.with_noun("untried lesson", "untried lessons")}?",
@@ -82,10 +70,6 @@ fn may_replace_lessons(game: Game) -> Bool {
     accept: "Replace my lessons",
     is_destructive: true,
   )
-}
-
-pub fn play_at_once(move: Move) {
-  if @game is some(game) { play_in(game, move) }
 }
 
 fn play_in(shown: Game, move: Move) {

@@ -15,6 +15,15 @@ import ../words/letters { crises }
 import ../words/remarks { lesson_remark }
 import ../words/story { contest_rules, lesson_title }
 
+// The parts of this screen that in_sight.stet scrolls to, and the two buttons that it measures.
+pub const remark_id: HtmlName = "iris"
+pub const telling_id: HtmlName = "telling"
+pub const list_id: HtmlName = "syllabus"
+pub const tell_button = "#{telling_id} button"
+pub const leave_button = "#{list_id} .primary"
+
+pub fn answers_id(dilemma: Dilemma) -> HtmlName { "answers-{dilemma.name}" }
+
 pub view Lessons(game: Game) {
   var storm = Storm {}
   left = max_lessons - game.lessons.size
@@ -30,7 +39,7 @@ pub view Lessons(game: Game) {
         {contest_rules}" Her decisions count, so teach her well."
       </figcaption>
     </figure>
-    <div id="iris" class="frame iris" class.is-answering={not game.lessons.is_empty()}>
+    <div id={remark_id} class="frame iris" class.is-answering={not game.lessons.is_empty()}>
       <Remark words={lesson_remark(game)}/>
     </div>
     <section class="sheet">
@@ -56,7 +65,7 @@ pub view Lessons(game: Game) {
       for dilemma in Dilemma.all {
         <Answers game={game} storm={@storm} dilemma={dilemma}/>
       }
-      <div id="telling" class="telling">
+      <div id={telling_id} class="telling">
         <span>"Or spend one on just telling her:"</span>
         <button
           disabled={not game.can_teach(:never_mind_the_goose)}
@@ -99,7 +108,7 @@ view Props(edit storm: Storm) {
 view Answers(game: Game, storm: Storm, dilemma: Dilemma) {
   hers = record.guess(game, dilemma, storm)?.answer
 
-  <div id="answers-{dilemma.name}" class="answers" role="group" aria-label={dilemma.question}>
+  <div id={answers_id(dilemma)} class="answers" role="group" aria-label={dilemma.question}>
     for at, answer in [true, false] key at {
       lesson = Lesson.staged(Staged { storm, dilemma, answer })
       <button
@@ -117,7 +126,7 @@ view Answers(game: Game, storm: Storm, dilemma: Dilemma) {
 }
 
 view Syllabus(lessons: List<Lesson>) {
-  <div id="syllabus" class="syllabus" tabindex="-1">
+  <div id={list_id} class="syllabus" tabindex="-1">
     for at in 0..max_lessons {
       if lessons.get(at) is some(lesson) {
         <div class="lesson">
