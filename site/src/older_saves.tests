@@ -30,11 +30,19 @@ fn untagged(game: Game) -> Text {
     .replace(`"answer":false}}`, `"answer":false}`)
 }
 
-// Reads this game as it would have been saved in version 1, with these marks written into it.
+// Reads this game as this version would have saved it, with these items written into one of its
+// lists, which has to be empty.
+fn read_as(version: Int, game: Game, list: Str, items: Str) -> Game? {
+  saved = untagged(game)
+  expect saved.contains("\"{list}\":[]")
+  fields = saved.replace("\"{list}\":[]", "\"{list}\":[{items}]")[1..]
+  stamp = if version == 1 { "" } else { "\"stet_version\":{version}," }
+  (try json.try_decode<Saved>("\{\"game\":\{{stamp}{fields}}")).game
+}
+
 fn read_version_1(game: Game, marks: [(LetterNumber, Dilemma)]) -> Game? {
-  written = marks.map(it => "\{\"letter\":{it.0},\"dilemma\":\"{it.1.name}\"}").join(",")
-  older = untagged(game).replace(`"objections":[]`, "\"objections\":[{written}]")
-  (try json.try_decode<Saved>("\{\"game\":{older}}")).game
+  written = marks.map(it => "\{\"letter\":{it.0},\"dilemma\":\"{it.1.name}\"}")
+  read_as(1, game, "objections", written.join(","))
 }
 
 test "a save of version 1 opens as the game that it was, with each of its marks on show" (
@@ -63,6 +71,41 @@ test "a save of version 1 can't repeat a mark, or have one on a letter that hasn
   expect read_version_1(two_letters, [(1, :town), (0, :town), (1, :town)]) is none
   expect read_version_1(two_letters, [(2, :town)]) is none
   expect read_version_1(after_handwritten_season(), [(0, :town)]) is none
+}
+
+fn read_version_2(game: Game, town_marks: [(LetterNumber, Bool)]) -> Game? {
+  written = town_marks.map(it => "\{\"letter\":{it.0},\"dilemma\":\"town\",\"answer\":{it.1}}")
+  read_as(2, game, "objections", written.join(","))
+}
+
+test "a save of version 2 can have a mark that waits, but not two in one place" {
+  two_letters = gone_on(after_handwritten_season(), 2)
+  expect read_version_2(two_letters, [(1, true), (2, false)])?.objections.size == 2
+  expect read_version_2(after_handwritten_season(), [(0, true)]) is not none
+  expect read_version_2(two_letters, [(1, true), (0, true), (1, true)]) is none
+  expect read_version_2(two_letters, [(1, true), (1, false)]) is none
+}
+
+test "a save of version 2 can't have a mark or a try during the season" {
+  expect read_version_2(new_game(), []) == new_game()
+  expect read_version_2(new_game(), [(0, true)]) is none
+  expect read_as(2, after_handwritten_season(), "past_tries", `{"lessons":[]}`) is not none
+  expect read_as(2, new_game(), "past_tries", `{"lessons":[]}`) is none
+}
+
+test "neither version can have a fourth lesson, an early one, or an answer ahead of its storm" {
+  version = each(1, 2)
+  expect read_as(version, after_handwritten_season(), "lessons", staged_lessons(3)) is not none
+  expect read_as(version, after_handwritten_season(), "lessons", staged_lessons(4)) is none
+  expect read_as(version, new_game(), "lessons", staged_lessons(1)) is none
+  expect read_as(version, new_game(), "answers", "true,true,true") is not none
+  expect read_as(version, new_game(), "answers", "true,true,true,true") is none
+}
+
+test "nor can either have left the season with an answer missing" {
+  save = each(eight_marks, repeated_lesson, home_before_tries, two_tries)
+  expect json.try_decode<Saved>(save) is not none
+  expect json.try_decode<Saved>(save.replace(`"answers":[false,`, `"answers":[`)) is none
 }
 
 test "an older save that has a lesson twice keeps both, and can be played on" with test_tabs {
