@@ -2,7 +2,7 @@
 import json { Json }
 import ./almanac { Almanac, season_length, vacation_length }
 import ./dilemma { Dilemma }
-import ./record
+import ./older_formats { GameV2 }
 import ./storm { Storm }
 
 pub const max_lessons = 3
@@ -65,138 +65,29 @@ pub type Game {
   // The tries that the foreman has gone back from. `tries` adds the one that's at home.
   past_tries: List<Try> = [],
 }
-  // No dilemma is skipped, and lessons wait for the season's end.
-  claim match @stage {
-    :season(storm) =>
-      0 <= @answers.size - storm * answers_per_storm <= answers_per_storm and @lessons.is_empty()
-    else => @answers.size == season_length * answers_per_storm
-  }
-  claim @lessons.size <= max_lessons
+  claim fits_stage(@stage, @answers.size, @lessons.size)
   claim times_told(@lessons) <= 1
-  // Each dilemma in a letter has one mark at most, and a new season has none.
-  // allow(slow-guard): there are only 15 places for a mark, so a long list fails by its 16th.
-  claim every later in 0..@objections.size {
-    every earlier in 0..later {
-      not @objections[earlier].shares_place_with(@objections[later])
-    }
-  }
+  claim are_in_different_places(@objections)
   claim if @stage is :season(_) { @objections.is_empty() }
   claim if @stage is :season(_) { @past_tries.is_empty() }
 
-pub Game is Json {
-  version = 3
-
-  fn upgrade(take old: GameV2) -> Game {
-    claim result.almanac == old.almanac and result.stage == old.stage
-    claim result.answers == old.answers and result.objections == old.objections
-    claim are_just(result.lessons, old.lessons)
-    claim result.past_tries.size == old.past_tries.size
-    claim every at in 0..old.past_tries.size {
-      are_just(result.past_tries[at].lessons, old.past_tries[at].lessons)
-    }
-
-    Game {
-      almanac: old.almanac,
-      stage: old.stage,
-      answers: old.answers,
-      lessons: as_lessons(old.lessons),
-      objections: old.objections,
-      past_tries: old.past_tries.map(it => Try { lessons: as_lessons(it.lessons) }),
-    }
-  }
-}
-
-fn as_lessons(staged: [Staged]) -> List<Lesson> { staged.map(it => Lesson.staged(it)) }
-
-spec fn are_just(lessons: [Lesson], staged: [Staged]) -> Bool {
-  lessons.size == staged.size and every at in 0..staged.size { lessons[at] == :staged(staged[at]) }
-}
-
-// A game as it was saved when every lesson was a staged one.
-data TryV2 { lessons: List<Staged> } where lessons.size <= max_lessons
-
-type GameV2 {
-  almanac: Almanac,
-  stage: Stage = :season(0),
-  answers: List<Bool> = [],
-  lessons: List<Staged> = [],
-  objections: List<Objection> = [],
-  past_tries: List<TryV2> = [],
-}
-  claim match @stage {
+// No dilemma is skipped, and the lessons wait for the season's end and are three at most. The older
+// formats are held to this too.
+pub fn fits_stage(stage: Stage, answer_count: Size, lesson_count: Size) -> Bool {
+  match stage {
     :season(storm) =>
-      0 <= @answers.size - storm * answers_per_storm <= answers_per_storm and @lessons.is_empty()
-    else => @answers.size == season_length * answers_per_storm
-  }
-  claim @lessons.size <= max_lessons
-  // allow(slow-guard): there are only 15 places for a mark, so a long list fails by its 16th.
-  claim every later in 0..@objections.size {
-    every earlier in 0..later {
-      not @objections[earlier].shares_place_with(@objections[later])
-    }
-  }
-  claim if @stage is :season(_) { @objections.is_empty() }
-  claim if @stage is :season(_) { @past_tries.is_empty() }
-
-pub GameV2 is Json {
-  version = 2
-
-  // An older save's marks belong to the answers that its letters give.
-  fn upgrade(take old: GameV1) -> GameV2 {
-    claim result.almanac == old.almanac and result.stage == old.stage
-    claim result.answers == old.answers and result.lessons == old.lessons
-    claim result.objections.size == old.objections.size
-    claim every at in 0..old.objections.size {
-      mark = result.objections[at]
-      mark.letter == old.objections[at].letter and mark.dilemma == old.objections[at].dilemma
-    }
-
-    unmarked = Game {
-      almanac: old.almanac,
-      stage: old.stage,
-      answers: old.answers,
-      lessons: as_lessons(old.lessons),
-    }
-
-    objections = old.objections.map(it => Objection {
-      letter: it.letter,
-      dilemma: it.dilemma,
-      answer: record.decision(unmarked, it.letter, it.dilemma).answer,
-    })
-
-    GameV2 {
-      almanac: old.almanac,
-      stage: old.stage,
-      answers: old.answers,
-      lessons: old.lessons,
-      objections,
-    }
+      0 <= answer_count - storm * answers_per_storm <= answers_per_storm and lesson_count == 0
+    else => answer_count == season_length * answers_per_storm and lesson_count <= max_lessons
   }
 }
 
-// A game as it was saved before a mark had an answer.
-data ObjectionV1 { letter: LetterNumber, dilemma: Dilemma }
-
-type GameV1 {
-  almanac: Almanac,
-  stage: Stage = :season(0),
-  answers: List<Bool> = [],
-  lessons: List<Staged> = [],
-  objections: List<ObjectionV1> = [],
+// Each dilemma in a letter has one mark at most. There are only 15 such places, so a long list
+// fails by its 16th.
+pub fn are_in_different_places(marks: [Objection]) -> Bool {
+  every later in 0..marks.size {
+    every earlier in 0..later { not marks[earlier].shares_place_with(marks[later]) }
+  }
 }
-  claim match @stage {
-    :season(storm) =>
-      0 <= @answers.size - storm * answers_per_storm <= answers_per_storm and @lessons.is_empty()
-    else => @answers.size == season_length * answers_per_storm
-  }
-  claim @lessons.size <= max_lessons
-  // allow(slow-guard): there are only 15 different marks, so a long list fails by its 16th.
-  claim every later in 0..@objections.size {
-    every earlier in 0..later { @objections[earlier] != @objections[later] }
-  }
-  claim every objection in @objections { objection.letter < @stage.letter_count() }
-
-pub GameV1 is Json
 
 pub fn Game.new(almanac: Almanac) -> Game { Game { almanac } }
 
@@ -421,4 +312,35 @@ fn Stage.next(self) -> Stage {
     :vacation(newest) if newest + 1 < vacation_length => :vacation(newest + 1)
     :vacation(_) | :home => :home
   }
+}
+
+// The earlier versions are in older_formats.stet. This last step is here because no other file can
+// build a Game.
+pub Game is Json {
+  version = 3
+
+  fn upgrade(take old: GameV2) -> Game {
+    claim result.almanac == old.almanac and result.stage == old.stage
+    claim result.answers == old.answers and result.objections == old.objections
+    claim are_just(result.lessons, old.lessons)
+    claim result.past_tries.size == old.past_tries.size
+    claim every at in 0..old.past_tries.size {
+      are_just(result.past_tries[at].lessons, old.past_tries[at].lessons)
+    }
+
+    Game {
+      almanac: old.almanac,
+      stage: old.stage,
+      answers: old.answers,
+      lessons: as_lessons(old.lessons),
+      objections: old.objections,
+      past_tries: old.past_tries.map(it => Try { lessons: as_lessons(it.lessons) }),
+    }
+  }
+}
+
+fn as_lessons(staged: [Staged]) -> List<Lesson> { staged.map(it => Lesson.staged(it)) }
+
+spec fn are_just(lessons: [Lesson], staged: [Staged]) -> Bool {
+  lessons.size == staged.size and every at in 0..staged.size { lessons[at] == :staged(staged[at]) }
 }
