@@ -1,11 +1,11 @@
 // What makes the contest fair. These rules compare games, so they're stated here and not on a call.
 import ./almanac { deal, is_middling, season_length, vacation_length }
-import ./contest { drabbs_ledger, drabbs_season, drabbs_vacation, lead, our_ledger }
+import ./contest { deputy_gain, drabbs_ledger, drabbs_season, drabbs_vacation, lead, our_ledger, season_gain, vacation_gain }
 import ./dilemma { Account, Dilemma, gain }
 import ./game { Game, LetterNumber, StormNumber }
 import ./influence { untaught }
 import ./prize { prize_for }
-import ./record { deputy_gain, same_record_same_cases, season_gain, vacation_gain }
+import ./record { same_record_same_cases }
 import ./standings { standings }
 import ./storm { Fact, Storm }
 

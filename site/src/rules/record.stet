@@ -1,13 +1,11 @@
-// What the deputy has witnessed in a game, what she does with it, and how the ledger stands.
+// What the deputy has witnessed in a game, and what she does with it.
 import ./almanac { season_length }
 import ./deputy { Decision, decide }
-import ./dilemma { Account, Dilemma, Entry, gain, sum_for, total }
+import ./dilemma { Dilemma }
 import ./game { Game, LetterNumber, Move, Objection }
 import ./learning { go_the_same_way, is_overruled, learn, only_the_goose_explains }
 import ./storm { Storm }
 import ./tree { Case, Tree, leads_to }
-
-pub const opening_balance = 5
 
 // The foreman really gave this answer to this dilemma, in this storm of the season or in a lesson.
 // The lessons are numbered after the storms.
@@ -210,77 +208,4 @@ spec fn after(game: Game, move: Move) -> Game {
   var next = game
   next.play(move)
   next
-}
-
-// What the foreman's answer to one dilemma has done to an account, which is nothing until it's
-// given.
-pub spec fn foreman_gain(game: Game, number: Int, dilemma: Dilemma, account: Account) -> Int {
-  answer = game.answer(number, dilemma) else return 0
-  gain(dilemma, game.almanac.season[number], answer, account)
-}
-
-pub spec fn deputy_gain(game: Game, letter: Int, dilemma: Dilemma, account: Account) -> Int {
-  tree = rules(game, dilemma) else return 0
-  storm = game.almanac.vacation[letter]
-  gain(dilemma, storm, tree.verdict(storm).answer, account)
-}
-
-// The same, for every dilemma in the first few storms or letters.
-pub spec fn season_gain(game: Game, storms: Int, account: Account) -> Int {
-  range_list(0, storms)
-    .sum(number => Dilemma.all.sum(it => foreman_gain(game, number, it, account)))
-}
-
-pub spec fn vacation_gain(game: Game, letters: Int, account: Account) -> Int {
-  range_list(0, letters)
-    .sum(letter => Dilemma.all.sum(it => deputy_gain(game, letter, it, account)))
-}
-
-// Lessons are only pretend, so they cost nothing.
-pub fn foreman_entries(game: Game) -> List<Entry> {
-  claim every account: Account {
-    sum_for(result, account) == season_gain(game, season_length, account)
-  }
-
-  var entries = List<Entry>()
-  for number in 0..season_length {
-    for at, dilemma in Dilemma.all {
-      invariant every account: Account {
-        sum_for(entries, account)
-          == season_gain(game, number, account)
-            + Dilemma.all[..at].sum(it => foreman_gain(game, number, it, account))
-      }
-
-      answer = game.answer(number, dilemma) else continue
-      entries.append(dilemma.entries(game.almanac.season[number], answer))
-    }
-  }
-
-  entries
-}
-
-pub fn deputy_entries(game: Game) -> List<Entry> {
-  claim every account: Account {
-    sum_for(result, account) == vacation_gain(game, game.stage.letter_count(), account)
-  }
-
-  var entries = List<Entry>()
-  for letter in 0..game.stage.letter_count() {
-    for at, dilemma in Dilemma.all {
-      invariant every account: Account {
-        sum_for(entries, account)
-          == vacation_gain(game, letter, account)
-            + Dilemma.all[..at].sum(it => deputy_gain(game, letter, it, account))
-      }
-
-      answer = decision(game, letter, dilemma).answer
-      entries.append(dilemma.entries(game.almanac.vacation[letter], answer))
-    }
-  }
-
-  entries
-}
-
-pub fn balance(game: Game, account: Account) -> Int {
-  opening_balance + total(foreman_entries(game) + deputy_entries(game), account)
 }

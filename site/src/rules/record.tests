@@ -1,8 +1,8 @@
 import ./almanac { deal }
-import ./game { Lesson, Objection, Staged }
+import ./contest { Ledger, our_ledger }
+import ./game { Lesson, Staged }
 import ./samples {
-  after_answers, after_handwritten_season, after_season_of, gone_on, new_game, settle, staged,
-  taught,
+  after_answers, after_handwritten_season, after_season_of, new_game, staged, taught,
 }
 
 fn questions(game: Game, dilemma: Dilemma) -> List<Text> {
@@ -28,7 +28,7 @@ test "a lesson mends the rule that it's about, and no other" {
 
   expect questions(game, :violet) == ["Is the inspector here?"]
   expect questions(game, :supper) == ["Is it Tuesday?"]
-  expect Account.all.map(it => balance(game, it)) == [12, 12, 18]
+  expect our_ledger(game) == Ledger { purse: 12, good_name: 12, spirits: 18 }
 }
 
 test "a slip that a lesson has overruled no longer shapes her rule" {
@@ -40,42 +40,6 @@ test "a slip that a lesson has overruled no longer shapes her rule" {
   expect questions(game, :town) == ["Is the rent due?"]
   for letter, storm in almanac.vacation {
     expect decision(game, letter, :town).answer == storm.rent_due
-  }
-}
-
-test "the ledger counts only the letters that have come" {
-  expect Account.all.map(it => balance(new_game(), it)) == [5, 5, 5]
-  expect Account.all.map(it => balance(gone_on(after_handwritten_season(), 1), it)) == [17, 12, 16]
-}
-
-test "the ledger agrees with plain bookkeeping, whatever the lessons and marks" (
-  seed: Int,
-  answers: [Bool; 21],
-  lessons: List<Lesson>,
-  marks: List<Objection>,
-) {
-  almanac = deal(seed)
-  var game = Game(almanac), books: List<Int> = [5, 5, 5]
-  for storm in almanac.season {
-    for dilemma in Dilemma.all {
-      is_yes = answers[game.answers.size]
-      game.play(:answer(is_yes))
-      settle(edit books, storm, dilemma, is_yes)
-    }
-
-    expect Account.all.map(it => balance(game, it)) == books
-    game.play(:go_on)
-  }
-
-  game = taught(game, lessons)
-  for letter, storm in almanac.vacation {
-    game.play(:go_on)
-    for it in Dilemma.all {
-      settle(edit books, storm, it, decision(game, letter, it).answer)
-    }
-
-    for mark in marks { game.play(:object(mark, true)) }
-    expect Account.all.map(it => balance(game, it)) == books
   }
 }
 

@@ -1,5 +1,6 @@
 // How the vacation went, in figures.
 import ./almanac { vacation_length }
+import ./contest { deputy_entries, our_ledger }
 import ./deputy { Decision }
 import ./dilemma { Account, Dilemma, Entry, total }
 import ./game { Game }
@@ -17,7 +18,7 @@ pub data Review {
 pub fn Review.of(game: Game) -> Review {
   require game.stage == :home
   claim every account: Account {
-    result.in_the_red.has(account) == (record.balance(game, account) < 0)
+    result.in_the_red.has(account) == (our_ledger(game).balance(account) < 0)
   }
 
   claim result.decisions == vacation_length * Dilemma.all.size
@@ -39,13 +40,14 @@ pub fn Review.of(game: Game) -> Review {
     decisions.size,
   )
 
-  entries = record.deputy_entries(game)
+  entries = deputy_entries(game)
+  ledger = our_ledger(game)
   Review {
     decisions: decisions.size,
     upheld: decisions.size - game.objections.count(it => record.is_shown(game, it)),
     resting_on_trivia: decisions.count(it => it.rests_on_trivia()),
     changes: Account.all.map(account => Entry { account, amount: total(entries, account) }),
-    in_the_red: Account.all.filter(account => record.balance(game, account) < 0),
+    in_the_red: Account.all.filter(account => ledger.balance(account) < 0),
   }
 }
 
