@@ -2,10 +2,9 @@
 import widgets/dialog
 import ../art/rainbow { Orders }
 import ../art/scene { Scene }
-import ../rules/almanac { season_length }
 import ../rules/dilemma { Dilemma }
 import ../rules/game { Game }
-import ../rules/record { find_case }
+import ../rules/record { find_case, origin_of }
 import ../rules/tree { Case }
 import ../words/remarks { deed }
 import ../words/story { case_name, predicament, storm_names }
@@ -27,18 +26,19 @@ pub view CaseFile(game: Game) {
   }
 
   (dilemma, case) = @opened else return
-  is_staged = case.number >= season_length
-  orders = if is_staged { Orders {} } else { Orders.of(it => game.answer(case.number, it)) }
+  origin = origin_of(case.number)
+  (title, orders) = match origin {
+    :storm(at) => (storm_names[at], Orders.of(it => game.answer(at, it)))
+    :lesson(_) => ("A storm that you staged", Orders {})
+  }
 
   <dialog.Dialog class="case-file" aria-label={case_name(case.number)} on.close={@opened = none}>
     <div class="stack">
       <hgroup>
         <p class="eyebrow">{case_name(case.number)}</p>
-        <h2>
-          if is_staged { "A storm that you staged" } else { {storm_names[case.number]} }
-        </h2>
+        <h2>{title}</h2>
       </hgroup>
-      <Scene storm={case.storm} orders={orders} is_staged={is_staged}/>
+      <Scene storm={case.storm} orders={orders} is_staged={origin is :lesson(_)}/>
       <Facts storm={case.storm}/>
       <p>
         "{predicament(dilemma, case.storm)} "<b>"You chose to {deed(dilemma, case.answer)}."</b>

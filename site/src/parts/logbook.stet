@@ -8,7 +8,7 @@ import ../rules/storm { Weekday }
 import ../words/story { case_name }
 
 // The table sorts by these values, so the case and the day are put in words only as they're drawn.
-pub data Line { number: Int, day: Weekday, facts: Text, town: Text, violet: Text, supper: Text }
+pub data Line { number: Size, day: Weekday, facts: Text, town: Text, violet: Text, supper: Text }
 
 pub Line is fields.Fields
 

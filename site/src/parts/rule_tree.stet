@@ -1,8 +1,7 @@
 // One of the deputy's trees, drawn from the top down. The way that a storm takes is highlighted.
-import ../rules/almanac { season_length }
 import ../rules/dilemma { Dilemma }
 import ../rules/tree { Step, Tree, Verdict }
-import ../words/story { case_name }
+import ../words/story { case_name, short_case_name }
 import ./case_file { Citation }
 
 // `reply` is the answer that leads to this branch, which the root doesn't have. `path` is what's
@@ -49,13 +48,9 @@ view Leaf(verdict: Verdict, dilemma: Dilemma, is_reached: Bool) {
           dilemma={dilemma}
           case={case}
         >
-          {short_name(case.number)}
+          {short_case_name(case.number)}
         </Citation>
       }
     </span>
   </div>
-}
-
-fn short_name(number: Int) -> Text {
-  if number < season_length { "{number + 1}" } else { "L{number - season_length + 1}" }
 }

@@ -1,6 +1,9 @@
 // What makes the contest fair. These rules compare games, so they're stated here and not on a call.
 import ./almanac { deal, is_middling, season_length, vacation_length }
-import ./contest { deputy_gain, drabbs_ledger, drabbs_season, drabbs_vacation, lead, our_ledger, season_gain, vacation_gain }
+import ./contest {
+  deputy_gain, drabbs_ledger, drabbs_season, drabbs_vacation, lead, our_ledger, season_gain,
+  vacation_gain,
+}
 import ./dilemma { Account, Dilemma, gain }
 import ./game { Game, LetterNumber, StormNumber }
 import ./influence { untaught }

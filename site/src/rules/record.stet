@@ -2,7 +2,7 @@
 import ./almanac { season_length }
 import ./deputy { Decision, decide }
 import ./dilemma { Dilemma }
-import ./game { Game, LetterNumber, Move, Objection }
+import ./game { Game, LetterNumber, Move, Objection, StormNumber }
 import ./learning { go_the_same_way, is_overruled, learn, only_the_goose_explains }
 import ./storm { Storm }
 import ./tree { Case, Tree, leads_to }
@@ -27,18 +27,30 @@ spec fn is_last_of_its_kind(game: Game, dilemma: Dilemma, case: Case) -> Bool {
   }
 }
 
+// Where a case comes from: a storm of the season, or a place on the list of lessons.
+pub type Origin = storm(StormNumber) | lesson(at: Size)
+
+pub fn origin_of(case_number: Size) -> Origin {
+  if case_number < season_length {
+    :storm(case_number)
+  } else {
+    :lesson(case_number - season_length)
+  }
+}
+
 pub fn find_case(game: Game, dilemma: Dilemma, number: Size) -> Case? {
-  if number < season_length {
-    return Case {
+  match origin_of(number) {
+    :storm(at) => Case {
       number,
-      storm: game.almanac.season[number],
-      answer: try game.answer(number, dilemma),
+      storm: game.almanac.season[at],
+      answer: try game.answer(at, dilemma),
+    }
+    :lesson(at) => {
+      some(:staged(lesson)) = game.lessons.get(at) else return none
+      if lesson.dilemma != dilemma { return none }
+      Case { number, storm: lesson.storm, answer: lesson.answer }
     }
   }
-
-  some(:staged(lesson)) = game.lessons.get(number - season_length) else return none
-  if lesson.dilemma != dilemma { return none }
-  Case { number, storm: lesson.storm, answer: lesson.answer }
 }
 
 // They're in the order that they happened, so none is counted twice.

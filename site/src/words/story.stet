@@ -2,6 +2,7 @@
 import ../rules/almanac { season_length }
 import ../rules/dilemma { Dilemma }
 import ../rules/game { Lesson }
+import ../rules/record { origin_of }
 import ../rules/storm { Storm }
 
 pub const contest_rules = "Your rival is Drabb & Sons, and a firm’s score is its lowest account. "
@@ -19,8 +20,19 @@ pub const storm_names: List<Text> = [
 
 expect storm_names.size == season_length
 
-pub fn case_name(number: Int) -> Text {
-  if number < season_length { "Storm {number + 1}" } else { "Lesson {number - season_length + 1}" }
+pub fn case_name(number: Size) -> Text {
+  match origin_of(number) {
+    :storm(at) => "Storm {at + 1}"
+    :lesson(at) => "Lesson {at + 1}"
+  }
+}
+
+// A leaf has room for no more than this.
+pub fn short_case_name(number: Size) -> Text {
+  match origin_of(number) {
+    :storm(at) => "{at + 1}"
+    :lesson(at) => "L{at + 1}"
+  }
 }
 
 pub fn lesson_title(lesson: Lesson) -> Text {
