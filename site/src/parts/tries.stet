@@ -1,5 +1,4 @@
 // A table of every try, newest first, with the best picked out.
-import fields
 import extra/data_table { Query, column }
 import ../rules/game { Game, Try }
 import ../rules/influence { untaught }
@@ -9,15 +8,11 @@ import ../state
 import ../words/story { lesson_title }
 import ./chips { with_minus }
 
-pub data Line { number: Int }
-
-pub Line is fields.Fields
-
 pub view Tries(game: Game) {
   // Neither of these changes with a mark or a lesson, so the leads aren't worked out again then.
-  live season = untaught(game)
+  live without_lessons = untaught(game)
   live tries = game.tries()
-  live listed = standings(@season, @tries)
+  live listed = standings(@without_lessons, @tries)
   live is_at_lessons = game.stage == :lessons
   live top = best(@listed)
   live columns = [
@@ -29,12 +24,7 @@ pub view Tries(game: Game) {
 
   // One page has them all.
   live query = Query { page_size: max(@listed.size, 1) }
-  live table = data_table.table(
-    @listed.map(it => Line { number: it.number }),
-    line => "Try {line.number}",
-    @columns,
-    @query,
-  )
+  live table = data_table.table(@listed, it => "Try {it.number}", @columns, @query)
 
   winner = @top else return
 
@@ -44,11 +34,10 @@ pub view Tries(game: Game) {
       <p>"The best is Try {winner.number}, with a lead of {with_minus(winner.lead)}."</p>
     </header>
     <data_table.Table class="scroller" table={@table} label="Your tries">
-      view cell(line, field) {
-        standing = @listed.get(@listed.size - line.number) else return
+      view cell(standing, field) {
         match field {
           "try" => {
-            <b class="try">"Try {line.number}"</b>
+            <b class="try">"Try {standing.number}"</b>
             if standing == winner { " "<span class="best">"Best"</span> }
           }
           "lessons" => <Taught attempt={standing.attempt} is_at_lessons={@is_at_lessons}/>

@@ -1,8 +1,12 @@
 // How each try came out, and which is the best.
+import fields
 import ./contest { lead }
 import ./game { Game, Try }
 
 pub data Standing { number: Int, attempt: Try, lead: Int }
+
+// This lets it be a row of the table of tries.
+pub Standing is fields.Fields
 
 // How these tries come out after this game's season, newest first.
 pub fn standings(game: Game, tries: [Try]) -> List<Standing> {
