@@ -1,10 +1,10 @@
 // The crisis in each of Iris's letters. They're drawn in the left 330 units of the valley, which a
 // rainbow over Sopping leaves free, and are mirrored for one over Gilding.
 import ../rules/game { LetterNumber }
+import ./colors { ink }
 import ./landscape { Cloud }
 import ./rainbow { Band }
 
-const ink = "#3a2f3f"
 const wood = "#8a5a33"
 
 // The picture in words, for someone who can't see it.

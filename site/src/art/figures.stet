@@ -1,6 +1,5 @@
 // The people and props in the foreground. Each is drawn with its feet at the origin.
-
-const ink = "#3a2f3f"
+import ./colors { ink }
 
 view Person(coat: Literal, skin: Literal, is_drowsy: Bool = false, children: view()) {
   <path d="M-4 0v-12M4 0v-12" stroke={ink} stroke-width="4" stroke-linecap="round"/>

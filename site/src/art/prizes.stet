@@ -1,8 +1,7 @@
 // What's waiting at the station: a prize brush on its stand, or else Mr. Drabb.
 import ../rules/prize { Prize }
+import ./colors { ink }
 import ./rainbow { Band }
-
-const ink = "#3a2f3f"
 
 table metal(prize: Prize) -> (Literal, Literal) {
   :bronze => ("#cd8448", "#7d4a22")

@@ -15,7 +15,7 @@ table Part | label: Str {
 }
 
 // `storm` is the one on the screen, whose way through her rules is highlighted.
-pub view Notebook(game: Game, storm: Storm?) {
+pub view Notebook(game: Game, storm: Storm) {
   var part = Part.rules
 
   <section class="notebook">
@@ -25,8 +25,7 @@ pub view Notebook(game: Game, storm: Storm?) {
         if @part == :cases {
           "She learns from these cases, and from nothing else."
         } else {
-          if storm is not none { "Gold marks this storm’s way through her rules. " }
-          "Press a number to see that case."
+          "Gold marks this storm’s way through her rules. Press a number to see that case."
         }
       </p>
       <tabs.Tabs
@@ -51,13 +50,13 @@ pub view Notebook(game: Game, storm: Storm?) {
   </section>
 }
 
-view Rule(game: Game, dilemma: Dilemma, storm: Storm?) {
+view Rule(game: Game, dilemma: Dilemma, storm: Storm) {
   <section class="rule rule-{dilemma.name}">
     <h3>{dilemma.question}</h3>
     if record.rules(game, dilemma) is some(tree) {
       // A tree whose questions have changed is drawn afresh, so that it fades in.
       <div class="tree" key={tree.questions()}>
-        <Branch tree={tree} dilemma={dilemma} path={storm.map(it => tree.path(it))}/>
+        <Branch tree={tree} dilemma={dilemma} path={tree.path(storm)}/>
       </div>
       for case in record.cases(game, dilemma) if tree.verdict(case.storm).answer != case.answer {
         <p class="overruled">

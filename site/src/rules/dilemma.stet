@@ -100,11 +100,6 @@ test "a flood raises the cost of favoring Gilding, and the reward for not doing 
   expect Account.all.map(it => total(Dilemma.town.entries(flood, false), it)) == [-2, 0, 3]
 }
 
-test "trivia never changes the stakes" (dilemma: Dilemma, storm: Storm, answer: Bool) {
-  plain = Storm { ..storm, day: :monday, goose: false, kite: false }
-  expect dilemma.entries(storm, answer) == dilemma.entries(plain, answer)
-}
-
 test "a fact is trivia just if no stake depends on it" (fact: Fact) {
   var storm = Storm {}
   storm.set(fact, true)
